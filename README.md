@@ -1,0 +1,3 @@
+# rowdiff
+
+Finds the rows that differ between a live table and its copy in a warehouse. See SPEC.md.
