@@ -65,6 +65,19 @@ pub fn position(pace: Pace, side: Side) -> Int? {
   })
 }
 
+// Asks the source and the warehouse at once. If one has no answer, the other isn't canceled, since
+// its slot would then miss its pause.
+pub fn both<T: Owned>(question: concurrent fn(Side) -> T fails Unanswered) -> (T, T) {
+  replies = tasks.all(
+    () => Reply<T>.answer(question(:source)) catch problem { :problem(problem) },
+    () => Reply<T>.answer(question(:warehouse)) catch problem { :problem(problem) },
+  )
+  match take replies {
+    (:answer(source), :answer(warehouse)) => (source, warehouse)
+    (:problem(problem), _) | (_, :problem(problem)) => fail problem
+  }
+}
+
 // A query that fails is sent again. One that times out isn't, since it would only add to the load.
 fn query<T: Owned>(pace: Pace, side: Side, send: fn() -> Reply<T>) -> T {
   var retries = backoff.Backoff.new(max_attempts, first_delay: 1s)

@@ -52,3 +52,25 @@ pub fn Range.split(self, occupied: Range?, count: PieceCount) -> List<Range> {
   pieces.push(Range { low, high: @high })
   pieces
 }
+
+// The runs of this range that are left when `keys`, which are in it and in order, are taken out.
+pub fn Range.without(self, keys: [Int]) -> List<Range> {
+  require keys.all(key => @has(key)), every i in 1..keys.size { keys[i - 1] < keys[i] }
+  claim every key: Int {
+    result.any(run => run.has(key)) == (@has(key) and not keys.has(key))
+  }
+
+  var runs = List<Range>(), low = i128(@low)
+  for at, taken in keys {
+    invariant low == if at == 0 { @low } else { keys[at - 1] + 1 }
+    invariant every key: Int {
+      runs.any(run => run.has(key)) == (@low <= key < low and not keys.has(key))
+    }
+
+    if low < taken { runs.push(Range { low: Int(low), high: taken - 1 }) }
+    low = i128(taken) + 1
+  }
+
+  if low <= @high { runs.push(Range { low: Int(low), high: @high }) }
+  runs
+}

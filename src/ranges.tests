@@ -29,3 +29,10 @@ test hull {
   none, range(1, 2)        => range(1, 2)
   range(7, 9), range(1, 2) => range(1, 9)
 }
+
+test "taking keys out leaves the runs between them" {
+  expect range(1, 9).without([1, 4, 5]) == [range(2, 3), range(6, 9)]
+  expect range(1, 1).without([1]).is_empty()
+  expect every_key.without([Int.min_value(), Int.max_value()])
+    == [range(Int.min_value() + 1, Int.max_value() - 1)]
+}
