@@ -49,6 +49,8 @@ pub fn FakeDatabases.put(edit self, side: Side, key: Int, values: List<Text?>) {
   @add(side, key, values)
 }
 
+pub fn FakeDatabases.copy_up_to(edit self, position: Int) { @warehouse.position = position }
+
 fn digest_of(key: Int, values: [Text?]) -> Int {
   text = "{key}|" + values.map(value => value else "(null)").join("|")
   var hash: Int = 17
