@@ -1,0 +1,101 @@
+// Runs a whole comparison. Several tasks search ranges, while another rechecks their suspects.
+import semaphore { Semaphore }
+import tasks
+import ./ask { Pace, SourceSlots, WarehouseSlots }
+import ./board { Board }
+import ./changes { Column }
+import ./coverage { Coverage, Reason }
+import ./findings { WrongRow }
+import ./ranges { every_key }
+import ./recheck { Batch, Suspect }
+import ./search { Narrowing }
+
+pub type Positive = Size where 1 <= it
+
+pub data Plan {
+  columns: List<Column>,
+  pace: Pace,
+  narrowing: Narrowing,
+  source_slots: Positive,
+  warehouse_slots: Positive,
+  max_wait: Duration,  // How long each round of rechecks waits for the warehouse.
+  max_rechecks: Positive,
+}
+
+pub data Outcome {
+  coverage: Coverage,
+  wrong: List<WrongRow>,  // In order of key.
+  cleared: Size,
+}
+
+// If the task is canceled, this returns what was found by then.
+pub fn run(plan: Plan) -> Outcome {
+  with SourceSlots = Semaphore.new(plan.source_slots),
+      WarehouseSlots = Semaphore.new(plan.warehouse_slots),
+      Board = board.State.new() {
+    // A checksum of the whole table would use only one slot, so it's split from the start.
+    Board.offer(search.split_unseen(plan.pace, plan.narrowing, every_key))
+
+    searchers = max(plan.source_slots, plan.warehouse_slots)
+    _ = tasks.all(
+      () => tasks.each_index(searchers, _ => search_ranges(plan)),
+      () => recheck_suspects(plan),
+    )
+
+    var found = Board.take_found()
+    found.wrong.sort_by_int(row => row.key)
+    Outcome {
+      coverage: Coverage.of(found.stretches),
+      wrong: take found.wrong,
+      cleared: found.cleared,
+    }
+  }
+}
+
+fn wait_until(is_ready: nonblocking fn() -> Bool) -> Bool {
+  board.changed.wait_until(forever, is_ready) and not tasks.is_canceled()
+}
+
+fn search_ranges(plan: Plan) {
+  while wait_until(() => Board.has_range_or_none_to_come()) {
+    range = Board.take_range() else return
+    Board.finish_range(range, search.examine(plan.pace, plan.narrowing, range))
+  }
+}
+
+// Suspects that turn up during a round wait for the next, since its position may be before theirs.
+fn recheck_suspects(plan: Plan) {
+  while wait_until(() => Board.has_suspects_or_none_to_come()) {
+    suspects = Board.take_suspects()
+    if suspects.is_empty() { return }
+
+    batches = recheck.wait_for_copying(plan.pace, plan.max_wait, suspects) catch reason {
+      leave(suspects, reason)
+      continue
+    }
+
+    at_once = max(plan.source_slots, plan.warehouse_slots)
+    tasks.each_index(batches.size, max_tasks: at_once, at => recheck_batch(plan, batches[at]))
+  }
+}
+
+fn recheck_batch(plan: Plan, batch: Batch) {
+  outcomes = recheck.look_again(plan.pace, batch) catch problem {
+    return leave(batch.suspects, search.reason_for(problem))
+  }
+
+  for at, outcome in outcomes {
+    key = batch.suspects[at].seen.key
+    rechecks = batch.suspects[at].rechecks + 1
+    match outcome {
+      :cleared => Board.clear(key)
+      :wrong(source, warehouse) => Board.confirm(WrongRow.of(plan.columns, key, source, warehouse))
+      :changed(seen) if rechecks < plan.max_rechecks => Board.look_later(Suspect { seen, rechecks })
+      :changed(_) => Board.leave(key, :kept_changing)
+    }
+  }
+}
+
+fn leave(suspects: [Suspect], reason: Reason) {
+  for suspect in suspects { Board.leave(suspect.seen.key, reason) }
+}
