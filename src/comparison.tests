@@ -1,8 +1,10 @@
 import ./coverage { Verdict }
-import ./databases { Databases }
+import ./databases { Databases, Side }
 import ./fakes { FakeDatabases, usual_values }
 import ./findings { Problem }
 import ./ranges { Range }
+
+with Databases = FakeDatabases.with_keys(keys_up_to(12))
 
 fn keys_up_to(last: Int) -> List<Int> { List.filled_by(last, at => at + 1) }
 
@@ -89,4 +91,99 @@ test "a row that changes before every recheck is unexamined"
     },
   )
   expect outcome.not_matching() == [(5, 5, :unexamined(:kept_changing))]
+}
+
+// In the tests below, keys 1 to 3 are written to during the run and are copied late but correctly.
+// Keys 4 to 12 stay as they are in the source, and their copies may be damaged.
+type BusyKey = Int where 1 <= it <= 3
+type QuietKey = Int where 4 <= it <= 12
+type Millis = Int where 0 <= it <= 400
+
+// A price of none deletes the row. With only two prices, a row often changes back.
+data Write { after: Millis, key: BusyKey, is_dear: Bool?, lag: Millis }
+type Writes = List<Write> where it.size <= 30
+
+fn apply(side: Side, write: Write) {
+  if write.is_dear is some(is_dear) {
+    Databases.put(side, write.key, ["busy", if is_dear { "20" } else { "10" }])
+  } else {
+    Databases.delete(side, write.key)
+  }
+}
+
+fn write_and_copy(writes: [Write]) {
+  _ = tasks.all(
+    () => for at, write in writes {
+      if tasks.sleep(1ms * write.after) is not :woke { return }
+      apply(:source, write)
+      Databases.move_to(:source, at + 1)
+    },
+    () => for at, write in writes {
+      while (Databases.position_of(:source) else 0) <= at {
+        if tasks.sleep(5ms) is not :woke { return }
+      }
+
+      if tasks.sleep(1ms * write.lag) is not :woke { return }
+      apply(:warehouse, write)
+      Databases.move_to(:warehouse, at + 1)
+    },
+  )
+}
+
+// Returns the problems that a plain comparison of every row would report.
+fn damage(wanted: [(QuietKey, Problem)]) -> List<(Int, Problem)> {
+  var done = List<(Int, Problem)>()
+  for (key, problem) in wanted {
+    if done.any(((earlier, _)) => earlier == key) { continue }
+    done.push((key, problem))
+    match problem {
+      :missing => Databases.delete(:warehouse, key)
+      :extra => Databases.delete(:source, key)
+      :altered => Databases.put(:warehouse, key, ["damaged", none])
+    }
+  }
+
+  done.sorted_by(((key, _)) => key)
+}
+
+fn run_during(writes: [Write]) -> Outcome {
+  tasks.cancel_when(
+    () => run(small_plan()),
+    () => {
+      write_and_copy(writes)
+      _ = tasks.sleep(forever)
+    },
+  )
+}
+
+fn Outcome.verdict_on(self, key: Int) -> Verdict {
+  [stretch] = @coverage.stretches.filter(each => each.range.has(key)) else panic("not covered once")
+  stretch.verdict
+}
+
+test "just the damaged rows are reported, while others are being written and copied" (
+  wanted: List<(QuietKey, Problem)>,
+  writes: Writes,
+) {
+  damaged = damage(wanted)
+  outcome = run_during(writes)
+  expect outcome.problems() == damaged
+  for key in 0..=13 {
+    is_damaged = damaged.any(((each, _)) => each == key)
+    expect outcome.verdict_on(key) == (if is_damaged { Verdict.differing } else { :matching })
+      or (BusyKey.of(key) is not none and outcome.verdict_on(key) == :unexamined(:kept_changing))
+  }
+}
+
+test "whatever is lost or fails, no good row is blamed and no wrong row is hidden" {
+  damaged = damage([(4, :missing), (8, :altered), (12, :extra)])
+  writes = List.filled_by(12, at => {
+    Write { after: 20, key: at % 3 + 1, is_dear: if at % 2 == 0 { none } else { true }, lag: 150 }
+  })
+
+  outcome = simulate(() => run_during(writes))
+  expect outcome.problems().all(problem => damaged.has(problem))
+  for (key, problem) in damaged {
+    expect outcome.problems().has((key, problem)) or outcome.verdict_on(key) is :unexamined(_)
+  }
 }

@@ -49,7 +49,14 @@ pub fn FakeDatabases.put(edit self, side: Side, key: Int, values: List<Text?>) {
   @add(side, key, values)
 }
 
-pub fn FakeDatabases.copy_up_to(edit self, position: Int) { @warehouse.position = position }
+pub fn FakeDatabases.move_to(edit self, side: Side, position: Int) {
+  edit fake = if side is :source { @source } else { @warehouse }
+  fake.position = position
+}
+
+pub fn FakeDatabases.position_of(self, side: Side) -> Int? {
+  if side is :source { @source.position } else { @warehouse.position }
+}
 
 fn digest_of(key: Int, values: [Text?]) -> Int {
   text = "{key}|" + values.map(value => value else "(null)").join("|")

@@ -27,7 +27,7 @@ test "suspects are looked at only after the warehouse catches up" {
       _ = tasks.sleep(5m)
       Databases.put(:warehouse, 1, ["new", "10"])
       Databases.put(:source, 3, ["newer", "10"])
-      Databases.copy_up_to(7)
+      Databases.move_to(:warehouse, 7)
     },
   )
 
@@ -42,7 +42,7 @@ test "the wait ends if the warehouse stays behind, or has copied nothing" {
 
 test "the wait outlasts a short outage of the warehouse, but not a long one" {
   suspects = suspects_after_changes()
-  Databases.copy_up_to(7)
+  Databases.move_to(:warehouse, 7)
   Databases.warehouse.failures_left = 10
   expect wait_for_copying(pace, 1m, suspects).size == 1
 
