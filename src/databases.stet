@@ -24,15 +24,15 @@ pub type Reply<T> = answer(T) | problem(Unanswered)
 
 // Call these through the module `ask`, which limits the load.
 pub port Databases {
-  occupied(side: Side, range: Range) readonly within forever -> Reply<Range?>
-  summary(side: Side, range: Range) readonly within forever -> Reply<Summary>
-  stamps(side: Side, range: Range) readonly within forever -> Reply<List<Stamp>>
-  rows(side: Side, keys: [Int]) readonly within forever -> Reply<List<Row>>
+  occupied(side: Side, range: Range) within forever -> Reply<Range?>
+  summary(side: Side, range: Range) within forever -> Reply<Summary>
+  stamps(side: Side, range: Range) within forever -> Reply<List<Stamp>>
+  rows(side: Side, keys: [Int]) within forever -> Reply<List<Row>>
 
   // How many rows have a null key, and so are in no range.
-  keyless(side: Side) readonly within forever -> Reply<Size>
+  keyless(side: Side) within forever -> Reply<Size>
 
   // For the source, a position at or after every change that can be seen there. For the warehouse,
   // one up to which every change has been copied, or none if nothing has been.
-  position(side: Side) readonly within forever -> Reply<Int?>
+  position(side: Side) within forever -> Reply<Int?>
 }
