@@ -10,7 +10,7 @@ import ./ranges { every_key }
 import ./recheck { Batch, Suspect }
 import ./search { Narrowing }
 
-pub type Positive = Size where 1 <= it
+pub type Positive = Int where 1 <= it
 
 pub data Plan {
   columns: List<Column>,

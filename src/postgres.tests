@@ -19,7 +19,7 @@ fn after<T: Copy + Owned>(
   position: Str = "select 1",
   question: fn(Server) -> T fails error.Error,
 ) -> (T, T) {
-  test_db.connect(database => with db.Pool = db.new_pool() {
+  test_db.connect(database => {
     with db.Db = database {
       for statement in statements { _ = db.execute(db.unchecked(statement)) }
     }

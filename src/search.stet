@@ -8,7 +8,7 @@ import ./sightings { Sighting }
 
 pub data Narrowing {
   pieces: PieceCount = 16,
-  list_up_to: Size = 1000,  // A range with more rows than this on either side is split instead.
+  list_up_to: Int = 1000,  // A range with more rows than this on either side is split instead.
 }
 
 pub type Step =

@@ -1,0 +1,112 @@
+// These tests run the real main against Postgres. One database plays both sides.
+import sql
+import server/db
+import server/scenarios { CommandResult, run_command }
+import server/test_db
+
+const schema: Sql = """
+  create table orders (id integer primary key, customer text, total numeric(8, 2), placed timestamptz);
+  create table copied (id bigint, customer text, total numeric, placed timestamp);
+  create table progress (made bigint, copied bigint)
+  """
+
+const rows: Sql = """
+  insert into orders select id, 'customer ' || id, id * 1.25, timestamptz '2027-01-01' + id * interval '1 minute'
+    from generate_series(1, 300) id;
+  insert into copied select * from orders;
+  insert into progress values (1, 1)
+  """
+
+const compare = "orders --warehouse-table copied --pieces 4 --list-up-to 20"
+  + " --source-position 'select made from progress' --warehouse-position 'select copied from progress'"
+
+fn with_tables(scene: fn()) {
+  test_db.run(
+    main,
+    [],
+    autostart: false,
+    settings: ["SOURCE_URL={test_db.url}", "WAREHOUSE_URL={test_db.url}"],
+    existing: [schema],
+    inserts: [rows],
+    scene,
+  )
+}
+
+fn execute(statement: Sql) {
+  with db.Pool = db.new_pool(), db.Db = test_db.of_scene() {
+    _ = db.execute(db.unchecked(statement))
+  }
+}
+
+test "a faithful copy matches" with scenarios {
+  with_tables(() => {
+    expect run_command(compare) == CommandResult {
+      stdout: "Every row matches.\nKey ranges: 1 matching, 0 differing, 0 unexamined.\n",
+    }
+  })
+}
+
+test "wrong rows are reported, with their patterns" with scenarios {
+  with_tables(() => {
+    execute("delete from copied where id = 7")
+    execute("insert into copied select * from copied where id = 8")
+    execute("insert into copied (id) values (5000)")
+    execute("update copied set placed = placed + interval '1 hour' where id between 100 and 102")
+    execute("update copied set customer = null where id in (101, 102)")
+    execute("update copied set total = round(total) where id = 201")
+
+    expected = """
+      Found 7 wrong rows: 1 missing, 2 extra, 4 altered.
+      Key ranges: 5 matching, 4 differing, 0 unexamined.
+
+      Altered columns:
+        placed    3 rows  keys 100 to 102  off by +1h (3)
+        customer  2 rows  keys 101 to 102  null in the warehouse (2)
+        total     1 row   key 201          rounded (1)
+
+      Columns altered together:
+        customer + placed  2 rows  keys 101 to 102
+
+      Wrong rows:
+        7     missing
+        8     extra    2 in the warehouse, 1 in the source
+        100   altered  placed (off by +1h)
+        101   altered  customer (null in the warehouse), placed (off by +1h)
+        102   altered  customer (null in the warehouse), placed (off by +1h)
+        201   altered  total (rounded)
+        5000  extra
+
+      """
+    expect run_command(compare) == CommandResult { exit_code: 1, stdout: expected }
+  })
+}
+
+test "a change that hasn't arrived in time is unexamined, and not wrong" with scenarios {
+  with_tables(() => {
+    execute("delete from orders where id = 9")
+    execute("update progress set made = 2")
+
+    expected = """
+      No wrong rows were confirmed, but the comparison is incomplete.
+      Key ranges: 2 matching, 0 differing, 1 unexamined.
+
+      Unexamined keys:
+        key 9  the warehouse didn't catch up in time
+
+      """
+    expect run_command("{compare} --max-wait 3s")
+      == CommandResult { exit_code: 3, stdout: expected }
+  })
+}
+
+test "a comparison that can't start exits with 2" with scenarios {
+  with_tables(() => {
+    expect run_command("{compare} --key number") == CommandResult {
+      exit_code: 2,
+      stderr: "rowdiff: the source's table has no column number\n",
+    }
+
+    expect run_command("{compare} --timeout 0s").exit_code == 2
+    expect run_command("orders").exit_code == 2
+  })
+}
