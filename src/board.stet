@@ -15,6 +15,8 @@ pub shared port Board = State {
   has_range_or_none_to_come,
   take_suspects,
   has_suspects_or_none_to_come,
+  count_recheck,
+  has_given_up_rechecking,
   clear,
   confirm,
   look_later,
@@ -22,30 +24,56 @@ pub shared port Board = State {
   take_found,
 }
 
+pub table Stop | explanation: Str {
+  unanswered   | "too many queries in a row went unanswered"
+  enough_wrong | "it had found as many wrong rows as --max-wrong asks for"
+}
+
+pub data Patience {
+  // A table that's locked times out for every range, so without this it would be split forever.
+  max_failures: Int,
+  max_wrong: Int? = none,
+  // The search rests while this many suspects are waiting, so that they can't fill the memory.
+  max_waiting: Int = 100_000,
+}
+
 // A key that's never given a verdict is reported as not reached, so work may be dropped safely.
 pub data Found {
   stretches: List<Stretch> = [],
   wrong: List<WrongRow> = [],
-  cleared: Size = 0,  // Suspects that turned out to be changes on their way.
+  cleared: Size = 0,   // Suspects that turned out to be changes on their way.
+  stop: Stop? = none,  // Why no more ranges were taken.
 }
 
 pub type State {
+  patience: Patience,
   pending: List<Range> = [],  // A stack, so that it stays small however large the table is.
   in_progress: Size = 0,
   suspects: List<Suspect> = [],
+  failed_ranges: Size = 0,    // In a row.
+  failed_rechecks: Size = 0,  // In a row.
   found: Found = Found {},
 }
 
-pub fn State.new() -> State { State {} }
+pub fn State.new(patience: Patience) -> State { State { patience } }
 
 fn State.offer(edit self, pieces: List<Range>) {
-  @pending.append(pieces.reversed())
+  if @found.stop is none { @pending.append(pieces.reversed()) }
+  changed.wake_all()
+}
+
+// The suspects that were already found are still rechecked.
+fn State.stop_searching(edit self, why: Stop) {
+  if @found.stop is none { @found.stop = why }
+  @pending.clear()
   changed.wake_all()
 }
 
 fn State.is_search_over(self) -> Bool { @pending.is_empty() and @in_progress == 0 }
 
-fn State.has_range_or_none_to_come(self) -> Bool { not @pending.is_empty() or @is_search_over() }
+fn State.has_range_or_none_to_come(self) -> Bool {
+  (not @pending.is_empty() and @suspects.size < @patience.max_waiting) or @is_search_over()
+}
 
 fn State.take_range(edit self) -> Range? {
   range = try @pending.pop()
@@ -55,6 +83,14 @@ fn State.take_range(edit self) -> Range? {
 
 fn State.finish_range(edit self, range: Range, take step: Step) {
   @in_progress -= 1
+  match step {
+    :matches | :listed(_, _) => @failed_ranges = 0
+    :unexamined(:timed_out | :failed) => @failed_ranges += 1
+    :unexamined(_) | :split(_) => {}
+  }
+
+  if @failed_ranges >= @patience.max_failures { @stop_searching(:unanswered) }
+
   match take step {
     :matches => @mark(range, :matching)
     :split(pieces) => @offer(pieces)
@@ -72,7 +108,17 @@ fn State.has_suspects_or_none_to_come(self) -> Bool {
   not @suspects.is_empty() or @is_search_over()
 }
 
-fn State.take_suspects(edit self) -> List<Suspect> { replace(edit @suspects, []) }
+fn State.take_suspects(edit self) -> List<Suspect> {
+  changed.wake_all()
+  replace(edit @suspects, [])
+}
+
+fn State.count_recheck(edit self, was_answered: Bool) {
+  @failed_rechecks = if was_answered { 0 } else { @failed_rechecks + 1 }
+  if @has_given_up_rechecking() { @stop_searching(:unanswered) }
+}
+
+fn State.has_given_up_rechecking(self) -> Bool { @failed_rechecks >= @patience.max_failures }
 
 fn State.clear(edit self, key: Int) {
   @found.cleared += 1
@@ -82,6 +128,9 @@ fn State.clear(edit self, key: Int) {
 fn State.confirm(edit self, take row: WrongRow) {
   @mark(Range.of_key(row.key), :differing)
   @found.wrong.push(row)
+  if @patience.max_wrong is some(most) and @found.wrong.size >= most {
+    @stop_searching(:enough_wrong)
+  }
 }
 
 fn State.look_later(edit self, take suspect: Suspect) { @suspects.push(suspect) }

@@ -2,7 +2,7 @@
 import semaphore { Semaphore }
 import tasks
 import ./ask { Pace, SourceSlots, WarehouseSlots }
-import ./board { Board }
+import ./board { Board, Patience, Stop }
 import ./changes { Column }
 import ./coverage { Coverage, Reason }
 import ./findings { WrongRow }
@@ -20,19 +20,21 @@ pub data Plan {
   warehouse_slots: Positive,
   max_wait: Duration,  // How long each round of rechecks waits for the warehouse.
   max_rechecks: Positive,
+  patience: Patience,
 }
 
 pub data Outcome {
   coverage: Coverage,
   wrong: List<WrongRow>,  // In order of key.
   cleared: Size,
+  stop: Stop?,
 }
 
 // If the task is canceled, this returns what was found by then.
 pub fn run(plan: Plan) -> Outcome {
   with SourceSlots = Semaphore.new(plan.source_slots),
       WarehouseSlots = Semaphore.new(plan.warehouse_slots),
-      Board = board.State.new() {
+      Board = board.State.new(plan.patience) {
     // A checksum of the whole table would use only one slot, so it's split from the start.
     Board.offer(search.split_unseen(plan.pace, plan.narrowing, every_key))
 
@@ -48,6 +50,7 @@ pub fn run(plan: Plan) -> Outcome {
       coverage: Coverage.of(found.stretches),
       wrong: take found.wrong,
       cleared: found.cleared,
+      stop: found.stop,
     }
   }
 }
@@ -67,7 +70,7 @@ fn search_ranges(plan: Plan) {
 fn recheck_suspects(plan: Plan) {
   while wait_until(() => Board.has_suspects_or_none_to_come()) {
     suspects = Board.take_suspects()
-    if suspects.is_empty() { return }
+    if suspects.is_empty() or Board.has_given_up_rechecking() { return }
 
     batches = recheck.wait_for_copying(plan.pace, plan.max_wait, suspects) catch reason {
       leave(suspects, reason)
@@ -80,10 +83,23 @@ fn recheck_suspects(plan: Plan) {
 }
 
 fn recheck_batch(plan: Plan, batch: Batch) {
+  if Board.has_given_up_rechecking() { return }
   outcomes = recheck.look_again(plan.pace, batch) catch problem {
-    return leave(batch.suspects, search.reason_for(problem))
+    match problem {
+      :stopped => {}
+      :timed_out if batch.suspects.size > 1 => for half in batch.halves() {
+        recheck_batch(plan, half)
+      }
+      :timed_out | :failed => {
+        Board.count_recheck(was_answered: false)
+        leave(batch.suspects, search.reason_for(problem))
+      }
+    }
+
+    return
   }
 
+  Board.count_recheck(was_answered: true)
   for at, outcome in outcomes {
     key = batch.suspects[at].seen.key
     rechecks = batch.suspects[at].rechecks + 1

@@ -17,6 +17,7 @@ fn small_plan() -> Plan {
     warehouse_slots: 3,
     max_wait: 10m,
     max_rechecks: 3,
+    patience: Patience { max_failures: 5 },
   }
 }
 
@@ -91,6 +92,77 @@ test "a row that changes before every recheck is unexamined"
     },
   )
   expect outcome.not_matching() == [(5, 5, :unexamined(:kept_changing))]
+}
+
+test "the run gives up on a table that never answers, and none of it matches" {
+  if each(true, false) {
+    Databases.source.slow_keys = every_key
+  } else {
+    Databases.warehouse.failures_left = 1000
+  }
+
+  outcome = run(Plan { ..small_plan(), patience: Patience { max_failures: 2 } })
+  expect outcome.stop == :unanswered
+  expect outcome.coverage.stretches.all(stretch => stretch.verdict is :unexamined(_))
+  expect Databases.source.queries < 1000
+}
+
+test "a recheck that times out is split, so that one slow row doesn't hide the others" {
+  for key in 1..=4 { Databases.delete(:warehouse, key) }
+  Databases.source.position = 1
+  (outcome, _) = tasks.all(
+    () => run(small_plan()),
+    () => {
+      _ = tasks.sleep(1m)
+      Databases.slow_down(:source, Range.of_key(3))
+      Databases.move_to(:warehouse, 1)
+    },
+  )
+  expect outcome.not_matching()
+    == [(1, 2, :differing), (3, 3, :unexamined(:timed_out)), (4, 4, :differing)]
+}
+
+test "the run gives up on rechecks that never answer" {
+  for key in 1..=12 { Databases.delete(:warehouse, key) }
+  Databases.source.position = 1
+  (outcome, _) = tasks.all(
+    () => run(small_plan()),
+    () => {
+      _ = tasks.sleep(1m)
+      Databases.slow_down(:source, every_key)
+      Databases.move_to(:warehouse, 1)
+    },
+  )
+  expect outcome.stop == :unanswered
+  expect outcome.not_matching()
+    == [(1, 5, :unexamined(:timed_out)), (6, 12, :unexamined(:not_reached))]
+}
+
+test "the search stops once it has enough wrong rows"
+    with Databases = FakeDatabases.with_keys(keys_up_to(200)) {
+  Databases.warehouse.rows.clear()
+  outcome = run(Plan { ..small_plan(), patience: Patience { max_failures: 5, max_wrong: 3 } })
+  expect outcome.stop == :enough_wrong and 3 <= outcome.wrong.size < 100
+  expect keys_up_to(200)
+    .all(key => outcome.verdict_on(key) is :differing | :unexamined(:not_reached))
+}
+
+test "the search rests while many suspects are waiting for the warehouse"
+    with Databases = FakeDatabases.with_keys(keys_up_to(200)) {
+  Databases.warehouse.rows.clear()
+  Databases.source.position = 1
+  plan = Plan { ..small_plan(), patience: Patience { max_failures: 5, max_waiting: 10 } }
+  (outcome, downloaded_meanwhile) = tasks.all(
+    () => run(plan),
+    () => {
+      _ = tasks.sleep(5m)
+      downloaded = Databases.rows_sent_by_source()
+      Databases.move_to(:warehouse, 1)
+      downloaded
+    },
+  )
+  expect downloaded_meanwhile < 50
+  expect outcome.not_matching() == [(1, 200, :differing)]
 }
 
 // In the tests below, keys 1 to 3 are written to during the run and are copied late but correctly.

@@ -58,6 +58,13 @@ pub fn FakeDatabases.position_of(self, side: Side) -> Int? {
   if side is :source { @source.position } else { @warehouse.position }
 }
 
+pub fn FakeDatabases.slow_down(edit self, side: Side, keys: Range) {
+  edit fake = if side is :source { @source } else { @warehouse }
+  fake.slow_keys = keys
+}
+
+pub fn FakeDatabases.rows_sent_by_source(self) -> Int { @source.rows_sent }
+
 fn digest_of(key: Int, values: [Text?]) -> Int {
   text = "{key}|" + values.map(value => value else "(null)").join("|")
   var hash: Int = 17

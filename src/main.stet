@@ -7,6 +7,7 @@ import io
 import settings
 import system
 import ./ask { Pace }
+import ./board { Patience }
 import ./comparison { Plan, Positive }
 import ./databases { Databases }
 import ./postgres { Postgres }
@@ -42,6 +43,8 @@ data Options {
   list_up_to: Positive = 1000,        // compare a range row by row once it has this few
   max_wait: Wait = 10m,               // how long a recheck waits for the warehouse to catch up
   max_rechecks: Positive = 5,         // how often to recheck a row that keeps changing
+  max_failures: Positive = 20,        // stop after giving up on this many ranges in a row
+  max_wrong: Positive?,               // stop searching after this many wrong rows
 }
 
 Options is cli.Cli {
@@ -99,6 +102,7 @@ fn plan_for(options: Options, connected: Postgres) -> Plan {
     warehouse_slots: options.warehouse_queries,
     max_wait: options.max_wait,
     max_rechecks: options.max_rechecks,
+    patience: Patience { max_failures: options.max_failures, max_wrong: options.max_wrong },
   }
 }
 

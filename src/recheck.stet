@@ -11,9 +11,14 @@ const batch_size = 500
 
 pub data Suspect { seen: Sighting, rechecks: Size = 0 }
 
-// Suspects whose changes the warehouse has passed. Only `wait_for_copying` makes one, and only a
+// Suspects whose changes the warehouse has passed. Only `wait_for_copying` adds to one, and only a
 // Batch can be looked at again, so no row can be found wrong without that wait.
 pub type Batch { pub readonly suspects: List<Suspect> }
+
+pub fn Batch.halves(self) -> List<Batch> {
+  middle = @suspects.size / 2
+  [Batch { suspects: copy @suspects[..middle] }, Batch { suspects: copy @suspects[middle..] }]
+}
 
 pub type Outcome = cleared | wrong(source: List<Row>, warehouse: List<Row>) | changed(Sighting)
 

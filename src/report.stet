@@ -47,6 +47,11 @@ fn summary(outcome: Outcome) -> Text {
     lines.push("Differences that were only changes on their way: {outcome.cleared}.")
   }
 
+  is_unfinished = stretches.any(stretch => stretch.verdict == :unexamined(:not_reached))
+  if outcome.stop is some(stop) and is_unfinished {
+    lines.push("The run stopped early, because {stop.explanation}.")
+  }
+
   lines.join("\n") + "\n"
 }
 
