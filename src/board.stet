@@ -21,12 +21,15 @@ pub shared port Board = State {
   confirm,
   look_later,
   leave,
+  progress,
   take_found,
 }
 
 pub table Stop | explanation: Str {
   unanswered   | "too many queries in a row went unanswered"
   enough_wrong | "it had found as many wrong rows as --max-wrong asks for"
+  out_of_time  | "its time limit passed"
+  interrupted  | "it was interrupted"
 }
 
 pub data Patience {
@@ -49,6 +52,7 @@ pub type State {
   patience: Patience,
   pending: List<Range> = [],  // A stack, so that it stays small however large the table is.
   in_progress: Size = 0,
+  examined: Size = 0,
   suspects: List<Suspect> = [],
   failed_ranges: Size = 0,    // In a row.
   failed_rechecks: Size = 0,  // In a row.
@@ -83,6 +87,7 @@ fn State.take_range(edit self) -> Range? {
 
 fn State.finish_range(edit self, range: Range, take step: Step) {
   @in_progress -= 1
+  @examined += 1
   match step {
     :matches | :listed(_, _) => @failed_ranges = 0
     :unexamined(:timed_out | :failed) => @failed_ranges += 1
@@ -141,6 +146,11 @@ fn State.leave(edit self, key: Int, reason: Reason) {
 
 fn State.mark(edit self, range: Range, verdict: Verdict) {
   @found.stretches.push(Stretch { range, verdict })
+}
+
+fn State.progress(self) -> LogLine {
+  left = @pending.size + @in_progress
+  "{@examined} ranges examined, {left} queued, {@found.cleared} suspects cleared, {@found.wrong.size} wrong rows"
 }
 
 fn State.take_found(edit self) -> Found { replace(edit @found, Found {}) }

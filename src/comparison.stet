@@ -10,6 +10,8 @@ import ./ranges { every_key }
 import ./recheck { Batch, Suspect }
 import ./search { Narrowing }
 
+const progress_interval = 10s
+
 pub type Positive = Int where 1 <= it
 
 pub data Plan {
@@ -35,14 +37,7 @@ pub fn run(plan: Plan) -> Outcome {
   with SourceSlots = Semaphore.new(plan.source_slots),
       WarehouseSlots = Semaphore.new(plan.warehouse_slots),
       Board = board.State.new(plan.patience) {
-    // A checksum of the whole table would use only one slot, so it's split from the start.
-    Board.offer(search.split_unseen(plan.pace, plan.narrowing, every_key))
-
-    searchers = max(plan.source_slots, plan.warehouse_slots)
-    _ = tasks.all(
-      () => tasks.each_index(searchers, _ => search_ranges(plan)),
-      () => recheck_suspects(plan),
-    )
+    tasks.cancel_when(() => work(plan), log_progress)
 
     var found = Board.take_found()
     found.wrong.sort_by_int(row => row.key)
@@ -50,9 +45,28 @@ pub fn run(plan: Plan) -> Outcome {
       coverage: Coverage.of(found.stretches),
       wrong: take found.wrong,
       cleared: found.cleared,
-      stop: found.stop,
+      stop: found.stop else outside_stop(),
     }
   }
+}
+
+fn work(plan: Plan) {
+  // A checksum of the whole table would use only one slot, so it's split from the start.
+  Board.offer(search.split_unseen(plan.pace, plan.narrowing, every_key))
+
+  searchers = max(plan.source_slots, plan.warehouse_slots)
+  _ = tasks.all(
+    () => tasks.each_index(searchers, _ => search_ranges(plan)),
+    () => recheck_suspects(plan),
+  )
+}
+
+fn log_progress() {
+  while tasks.sleep(progress_interval) is :woke { Log.line("rowdiff: {Board.progress()}") }
+}
+
+fn outside_stop() -> Stop? {
+  if (try tasks.cancel_reason()) is :timed_out { :out_of_time } else { :interrupted }
 }
 
 fn wait_until(is_ready: nonblocking fn() -> Bool) -> Bool {

@@ -259,3 +259,13 @@ test "whatever is lost or fails, no good row is blamed and no wrong row is hidde
     expect outcome.problems().has((key, problem)) or outcome.verdict_on(key) is :unexamined(_)
   }
 }
+
+test "a run that's cut off at any moment hides no wrong row" (cut_off: Millis) {
+  damaged = damage([(4, :missing), (8, :altered), (12, :extra)])
+  outcome = tasks.limit_waits(1ms * cut_off, () => run(small_plan()))
+  expect outcome.problems().all(problem => damaged.has(problem))
+  for (key, problem) in damaged {
+    expect outcome.problems().has((key, problem))
+      or (outcome.verdict_on(key) == :unexamined(:not_reached) and outcome.stop == :out_of_time)
+  }
+}

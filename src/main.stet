@@ -5,7 +5,9 @@ import cli
 import error
 import io
 import settings
+import sockets
 import system
+import tasks
 import ./ask { Pace }
 import ./board { Patience }
 import ./comparison { Plan, Positive }
@@ -17,6 +19,9 @@ import ./search { Narrowing }
 import ./tables { Choice, Unsuitable }
 
 const trouble_exit_code: u8 = 2
+
+// After Ctrl-C, this is how long there is to cancel the queries and put the findings in order.
+const grace_period = 30s
 
 // The two sides share a pool that holds at most 1,024 connections.
 type QueryCount = Int where 1 <= it <= 512
@@ -45,6 +50,7 @@ data Options {
   max_rechecks: Positive = 5,         // how often to recheck a row that keeps changing
   max_failures: Positive = 20,        // stop after giving up on this many ranges in a row
   max_wrong: Positive?,               // stop searching after this many wrong rows
+  time_limit: Timeout?,               // stop after this long, and report what was found
 }
 
 Options is cli.Cli {
@@ -121,10 +127,16 @@ fn main() -> u8 {
   }
 
   plan = plan_for(options, connected)
-  outcome = with Databases = connected { comparison.run(plan) }
+  (outcome, received) = with Databases = connected {
+    sockets.until_signal([:int, :term, :hup], grace_period, () => {
+      tasks.limit_waits(options.time_limit else forever, () => comparison.run(plan))
+    })
+  }
+
   io.write_stdout(report.text(plan.columns, outcome)) catch e {
     return report_trouble("the report is incomplete: {e}")
   }
 
+  if received is some(signal) { Signals.exit_with_signal(signal) }
   report.conclude(outcome).exit_code
 }

@@ -1,7 +1,7 @@
 // These tests run the real main against Postgres. One database plays both sides.
 import sql
 import server/db
-import server/scenarios { CommandResult, run_command }
+import server/scenarios { CommandResult, run_command, start_command, wait }
 import server/test_db
 
 const schema: Sql = """
@@ -83,8 +83,7 @@ test "wrong rows are reported, with their patterns" with scenarios {
 
 test "a change that hasn't arrived in time is unexamined, and not wrong" with scenarios {
   with_tables(() => {
-    execute("delete from orders where id = 9")
-    execute("update progress set made = 2")
+    leave_a_change_on_its_way()
 
     expected = """
       No wrong rows were confirmed, but the comparison is incomplete.
@@ -96,6 +95,46 @@ test "a change that hasn't arrived in time is unexamined, and not wrong" with sc
       """
     expect run_command("{compare} --max-wait 3s")
       == CommandResult { exit_code: 3, stdout: expected }
+  })
+}
+
+// Key 9 waits for a warehouse that never catches up, so the run doesn't end by itself for a while.
+fn leave_a_change_on_its_way() {
+  execute("delete from orders where id = 9")
+  execute("update progress set made = 2")
+}
+
+fn report_stopped_because(why: Str) -> Text {
+  """
+    No wrong rows were confirmed, but the comparison is incomplete.
+    Key ranges: 2 matching, 0 differing, 1 unexamined.
+    The run stopped early, because {why}.
+
+    Unexamined keys:
+      key 9  the run stopped first
+
+    """
+}
+
+test "a long run shows its progress, and reports what it has at its time limit" with scenarios {
+  with_tables(() => {
+    leave_a_change_on_its_way()
+    expect run_command("{compare} --time-limit 15s") == CommandResult {
+      exit_code: 3,
+      stdout: report_stopped_because("its time limit passed"),
+      stderr: "rowdiff: 10 ranges examined, 0 queued, 0 suspects cleared, 0 wrong rows\n",
+    }
+  })
+}
+
+test "Ctrl-C prints what was found so far" with scenarios {
+  with_tables(() => {
+    leave_a_change_on_its_way()
+    process = start_command(compare)
+    wait(5s)
+    process.signal(:int)
+    expect process.wait_for_exit(10s) == 130
+    expect process.stdout() == report_stopped_because("it was interrupted")
   })
 }
 
