@@ -25,10 +25,14 @@ pub data Plan {
   patience: Patience,
 }
 
+// How many rows have a null key, and so are in no range. It's none if they couldn't be counted.
+pub data Keyless { source: Size?, warehouse: Size? }
+
 pub data Outcome {
   coverage: Coverage,
   wrong: List<WrongRow>,  // In order of key.
   cleared: Size,
+  keyless: Keyless,
   stop: Stop?,
 }
 
@@ -37,6 +41,7 @@ pub fn run(plan: Plan) -> Outcome {
   with SourceSlots = Semaphore.new(plan.source_slots),
       WarehouseSlots = Semaphore.new(plan.warehouse_slots),
       Board = board.State.new(plan.patience) {
+    keyless = count_keyless(plan.pace)
     tasks.cancel_when(() => work(plan), log_progress)
 
     var found = Board.take_found()
@@ -45,9 +50,18 @@ pub fn run(plan: Plan) -> Outcome {
       coverage: Coverage.of(found.stretches),
       wrong: take found.wrong,
       cleared: found.cleared,
+      keyless,
       stop: found.stop else outside_stop(),
     }
   }
+}
+
+fn count_keyless(pace: Pace) -> Keyless {
+  (source, warehouse) = tasks.all(
+    () => some(ask.keyless(pace, :source)) catch _ { none },
+    () => some(ask.keyless(pace, :warehouse)) catch _ { none },
+  )
+  Keyless { source, warehouse }
 }
 
 fn work(plan: Plan) {

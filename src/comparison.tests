@@ -107,6 +107,11 @@ test "the run gives up on a table that never answers, and none of it matches" {
   expect Databases.source.queries < 1000
 }
 
+test "rows with no key that can't be counted aren't taken for none" {
+  Databases.warehouse.failures_left = 3
+  expect run(small_plan()).keyless == Keyless { source: 0, warehouse: none }
+}
+
 test "a recheck that times out is split, so that one slow row doesn't hide the others" {
   for key in 1..=4 { Databases.delete(:warehouse, key) }
   Databases.source.position = 1

@@ -98,6 +98,20 @@ test "a change that hasn't arrived in time is unexamined, and not wrong" with sc
   })
 }
 
+test "rows with no key keep a copy from matching" with scenarios {
+  with_tables(() => {
+    execute("insert into copied (id) values (null), (null)")
+
+    expected = """
+      No wrong rows were confirmed, but the comparison is incomplete.
+      Key ranges: 1 matching, 0 differing, 0 unexamined.
+      Rows in the warehouse that have no key, and weren't compared: 2.
+
+      """
+    expect run_command(compare) == CommandResult { exit_code: 3, stdout: expected }
+  })
+}
+
 // Key 9 waits for a warehouse that never catches up, so the run doesn't end by itself for a while.
 fn leave_a_change_on_its_way() {
   execute("delete from orders where id = 9")

@@ -1,7 +1,7 @@
 // The report for a person to read, and the exit code.
 import unicode
 import ./changes { Column }
-import ./comparison { Outcome }
+import ./comparison { Keyless, Outcome }
 import ./findings { Group, Problem, WrongRow }
 import ./ranges { Range }
 
@@ -14,17 +14,17 @@ pub table Conclusion | exit_code: u8 {
 pub fn conclude(outcome: Outcome) -> Conclusion {
   claim (result is :wrong_rows) == (outcome.wrong.size > 0)
 
-  // Nobody is told that all is well while any key is in doubt.
+  // Nobody is told that all is well while any row is in doubt.
   claim if result is :all_match {
-    every stretch in outcome.coverage.stretches { stretch.verdict is :matching }
+    outcome.keyless.source == 0
+      and outcome.keyless.warehouse == 0
+      and every stretch in outcome.coverage.stretches { stretch.verdict is :matching }
   }
 
   if not outcome.wrong.is_empty() { return :wrong_rows }
-  if outcome.coverage.stretches.all(stretch => stretch.verdict is :matching) {
-    :all_match
-  } else {
-    :incomplete
-  }
+  if outcome.keyless != (Keyless { source: 0, warehouse: 0 }) { return :incomplete }
+  is_all_matching = outcome.coverage.stretches.all(stretch => stretch.verdict is :matching)
+  if is_all_matching { :all_match } else { :incomplete }
 }
 
 pub fn text(columns: [Column], outcome: Outcome) -> Text {
@@ -45,6 +45,18 @@ fn summary(outcome: Outcome) -> Text {
   lines.push("Key ranges: {matching} matching, {differing} differing, {unexamined} unexamined.")
   if outcome.cleared > 0 {
     lines.push("Differences that were only changes on their way: {outcome.cleared}.")
+  }
+
+  for (side, keyless) in [
+    ("source", outcome.keyless.source),
+    ("warehouse", outcome.keyless.warehouse),
+  ] {
+    match keyless {
+      some(0) => {}
+      some(count) =>
+        lines.push("Rows in the {side} that have no key, and weren't compared: {count}.")
+      none => lines.push("Rows in the {side} that have no key couldn't be counted.")
+    }
   }
 
   is_unfinished = stretches.any(stretch => stretch.verdict == :unexamined(:not_reached))
