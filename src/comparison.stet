@@ -33,7 +33,7 @@ pub data Outcome {
   wrong: List<WrongRow>,  // In order of key.
   cleared: Size,
   keyless: Keyless,
-  stop: Stop?,
+  stop: Stop?,  // Why some keys weren't reached.
 }
 
 // If the task is canceled, this returns what was found by then.
@@ -46,12 +46,14 @@ pub fn run(plan: Plan) -> Outcome {
 
     var found = Board.take_found()
     found.wrong.sort_by_int(row => row.key)
+    covered = Coverage.of(found.stretches)
+    is_unfinished = covered.stretches.any(stretch => stretch.verdict == :unexamined(:not_reached))
     Outcome {
-      coverage: Coverage.of(found.stretches),
+      coverage: covered,
       wrong: take found.wrong,
       cleared: found.cleared,
       keyless,
-      stop: found.stop else outside_stop(),
+      stop: if is_unfinished { found.stop else outside_stop() } else { none },
     }
   }
 }

@@ -12,6 +12,7 @@ import ./ask { Pace }
 import ./board { Patience }
 import ./comparison { Plan, Positive }
 import ./databases { Databases }
+import ./json_report
 import ./postgres { Postgres }
 import ./ranges { PieceCount }
 import ./report
@@ -51,6 +52,7 @@ data Options {
   max_failures: Positive = 20,        // stop after giving up on this many ranges in a row
   max_wrong: Positive?,               // stop searching after this many wrong rows
   time_limit: Timeout?,               // stop after this long, and report what was found
+  json: Bool,                         // print the report as JSON
 }
 
 Options is cli.Cli {
@@ -133,9 +135,13 @@ fn main() -> u8 {
     })
   }
 
-  io.write_stdout(report.text(plan.columns, outcome)) catch e {
-    return report_trouble("the report is incomplete: {e}")
+  text = if options.json {
+    json_report.text(plan.columns, outcome)
+  } else {
+    report.text(plan.columns, outcome)
   }
+
+  io.write_stdout(text) catch e { return report_trouble("the report is incomplete: {e}") }
 
   if received is some(signal) { Signals.exit_with_signal(signal) }
   report.conclude(outcome).exit_code

@@ -152,6 +152,38 @@ test "Ctrl-C prints what was found so far" with scenarios {
   })
 }
 
+test "the JSON report has every range" with scenarios {
+  with_tables(() => {
+    execute("update copied set customer = upper(customer), total = total * 100 where id = 4")
+
+    group = `"group":{"rows":1,"low":"4","high":"4"}`
+    expected = [
+      `{"conclusion":"wrong_rows","cleared_suspects":0,"keyless_in_source":0,"keyless_in_warehouse":0,`,
+      `"ranges":[{"low":"-9223372036854775808","high":"3","verdict":"matching"},`,
+      `{"low":"4","high":"4","verdict":"differing"},`,
+      `{"low":"5","high":"9223372036854775807","verdict":"matching"}],`,
+      `"wrong_rows":[{"key":"4","problem":"altered","in_source":1,"in_warehouse":1,`,
+      `"columns":{"customer":"different letter case","total":"multiplied by 100"}}],`,
+      `"altered_columns":[{"column":"customer",`,
+      group,
+      `,"changes":{"different letter case":1}},`,
+      `{"column":"total",`,
+      group,
+      `,"changes":{"multiplied by 100":1}}],`,
+      `"altered_together":[{"columns":["customer","total"],`,
+      group,
+      `}]}`,
+    ]
+    expect run_command("{compare} --json")
+      == CommandResult { exit_code: 1, stdout: expected.join("") + "\n" }
+
+    leave_a_change_on_its_way()
+    stopped = run_command("{compare} --json --time-limit 5s").stdout
+    expect stopped.contains(`"conclusion":"incomplete","stopped_because":"out_of_time"`)
+    expect stopped.contains(`{"low":"9","high":"9","verdict":"unexamined","reason":"not_reached"}`)
+  })
+}
+
 test "a comparison that can't start exits with 2" with scenarios {
   with_tables(() => {
     expect run_command("{compare} --key number") == CommandResult {

@@ -59,8 +59,7 @@ fn summary(outcome: Outcome) -> Text {
     }
   }
 
-  is_unfinished = stretches.any(stretch => stretch.verdict == :unexamined(:not_reached))
-  if outcome.stop is some(stop) and is_unfinished {
+  if outcome.stop is some(stop) {
     lines.push("The run stopped early, because {stop.explanation}.")
   }
 
