@@ -72,7 +72,7 @@ fn headline(outcome: Outcome) -> Text {
     :incomplete => "No wrong rows were confirmed, but the comparison is incomplete."
     :wrong_rows => {
       counts = Problem.all.map(
-        problem => "{outcome.wrong.count(row => row.problem() == problem)} {problem}"
+        problem => "{outcome.wrong.count(row => row.problem() == problem).with_commas()} {problem}"
       )
       "Found {outcome.wrong.size.with_noun("wrong row", "wrong rows")}: {counts.join(", ")}."
     }
