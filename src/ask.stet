@@ -26,6 +26,12 @@ pub fn occupied(pace: Pace, side: Side, range: Range) -> Range? {
 }
 
 pub fn summary(pace: Pace, side: Side, range: Range) -> Summary {
+  claim if succeeds {
+    any Databases.summary(asked_side, asked) returned reply {
+      asked_side == side and asked == range and reply is :ok(:answer(answer)) and answer == result
+    }
+  }
+
   query(pace, side, () => if Databases.summary(side, range) is :ok(reply) {
     reply
   } else {
@@ -34,6 +40,8 @@ pub fn summary(pace: Pace, side: Side, range: Range) -> Summary {
 }
 
 pub fn stamps(pace: Pace, side: Side, range: Range) -> List<Stamp> {
+  claim if succeeds { Databases.stamps(side, range) returned :ok(:answer(_)) }
+
   query(pace, side, () => if Databases.stamps(side, range) is :ok(reply) {
     reply
   } else {

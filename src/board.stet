@@ -86,6 +86,12 @@ fn State.take_range(edit self) -> Range? {
 }
 
 fn State.finish_range(edit self, range: Range, take step: Step) {
+  // A range that was split or given up on leaves no match behind.
+  claim if old step is :split(_) | :unexamined(_) {
+    @found.stretches.count(each => each.verdict is :matching)
+      == (old @found).stretches.count(each => each.verdict is :matching)
+  }
+
   @in_progress -= 1
   @examined += 1
   match step {

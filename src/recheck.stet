@@ -33,8 +33,12 @@ pub fn wait_for_copying(pace: Pace, max_wait: Duration, suspects: [Suspect]) -> 
     }
   }
 
-  needed =
-    (ask.position(pace, :source) catch problem { fail reason_for(problem) }) else fail Reason.failed
+  source_position = ask.position(pace, :source) catch problem { fail reason_for(problem) }
+  needed = source_position else {
+    Log.line("rowdiff: the source's position is null, so suspects can't be rechecked")
+    fail Reason.failed
+  }
+
   deadline = Clock.monotonic() + max_wait
   loop {
     var reason = Reason.copying_behind
@@ -59,6 +63,10 @@ spec fn has_passed(copied: Int?, needed: Int?) -> Bool {
 // Returns an outcome for each suspect, in order.
 pub fn look_again(pace: Pace, batch: Batch) -> List<Outcome> {
   // This look may be the first of another recheck, so it too has to read the warehouse first.
+  claim before ask.rows(_, side, _) {
+    if side is :source { ask.rows(side: :warehouse) returned _ }
+  }
+
   keys = batch.suspects.map(suspect => suspect.seen.key)
   in_warehouse = ask.rows(pace, :warehouse, keys).group_by(row => row.stamp.key)
   in_source = ask.rows(pace, :source, keys).group_by(row => row.stamp.key)
@@ -75,6 +83,12 @@ fn rows_of(key: Int, by_key: Map<Int, List<Row>>) -> List<Row> {
 }
 
 fn outcome_of(first: Sighting, take source: List<Row>, take warehouse: List<Row>) -> Outcome {
+  claim if result is :wrong(in_source, in_warehouse) {
+    in_source.map(row => row.stamp) == first.source
+      and (in_source.size != in_warehouse.size
+        or any i in 0..in_source.size { in_source[i].stamp.digest != in_warehouse[i].stamp.digest })
+  }
+
   second = Sighting {
     key: first.key,
     source: source.map(row => row.stamp),

@@ -32,9 +32,26 @@ pub fn examine(pace: Pace, narrowing: Narrowing, range: Range) -> Step {
     }
   }
 
+  // Part of a range matches only if both sides listed its rows, and then no suspect is in that
+  // part.
+  claim if result is :listed(matching, suspects) {
+    ask.stamps(side: :source, range: range) returned _
+      and ask.stamps(side: :warehouse, range: range) returned _
+      and every key: Int {
+        matching.any(run => run.has(key))
+          == (range.has(key) and not suspects.any(seen => seen.key == key))
+      }
+  }
+
   // A question that went unanswered never leads to a match, of the range or of any part of it.
   claim if ask.summary failed _ or ask.stamps failed _ { result is :split(_) | :unexamined(_) }
   claim if result is :split(pieces) { pieces.size >= 2 and ranges.tiles(pieces, range) }
+
+  // The warehouse has to be read first, or a row that was inserted and copied between the two
+  // reads, and is deleted soon after, could be confirmed as extra.
+  claim before ask.stamps(_, side, _) {
+    if side is :source { ask.stamps(side: :warehouse) returned _ }
+  }
 
   compare(pace, narrowing, range) catch problem {
     if problem is :timed_out and not range.is_single_key() {
@@ -59,8 +76,6 @@ fn compare(pace: Pace, narrowing: Narrowing, range: Range) -> Step {
     return :split(range.split(hull(source.occupied, warehouse.occupied), narrowing.pieces))
   }
 
-  // The warehouse has to be read first, or a row that was inserted and copied between the two
-  // reads, and is deleted soon after, could be confirmed as extra.
   in_warehouse = ask.stamps(pace, :warehouse, range)
   in_source = ask.stamps(pace, :source, range)
   suspects = sightings.pair_up(in_source, in_warehouse).filter(seen => seen.differs())
