@@ -54,6 +54,7 @@ pub type State {
   in_progress: Size = 0,
   examined: Size = 0,
   suspects: List<Suspect> = [],
+  undecided: Size = 0,        // Those suspects, and the ones in the current round of rechecks.
   failed_ranges: Size = 0,    // In a row.
   failed_rechecks: Size = 0,  // In a row.
   found: Found = Found {},
@@ -107,6 +108,7 @@ fn State.finish_range(edit self, range: Range, take step: Step) {
     :split(pieces) => @offer(pieces)
     :listed(matching, suspects) => {
       for run in matching { @mark(run, :matching) }
+      @undecided += suspects.size
       for seen in take suspects { @suspects.push(Suspect { seen }) }
     }
     :unexamined(reason) => @mark(range, :unexamined(reason))
@@ -133,11 +135,11 @@ fn State.has_given_up_rechecking(self) -> Bool { @failed_rechecks >= @patience.m
 
 fn State.clear(edit self, key: Int) {
   @found.cleared += 1
-  @mark(Range.of_key(key), :matching)
+  @decide(key, :matching)
 }
 
 fn State.confirm(edit self, take row: WrongRow) {
-  @mark(Range.of_key(row.key), :differing)
+  @decide(row.key, :differing)
   @found.wrong.push(row)
   if @patience.max_wrong is some(most) and @found.wrong.size >= most {
     @stop_searching(:enough_wrong)
@@ -146,8 +148,11 @@ fn State.confirm(edit self, take row: WrongRow) {
 
 fn State.look_later(edit self, take suspect: Suspect) { @suspects.push(suspect) }
 
-fn State.leave(edit self, key: Int, reason: Reason) {
-  @mark(Range.of_key(key), :unexamined(reason))
+fn State.leave(edit self, key: Int, reason: Reason) { @decide(key, :unexamined(reason)) }
+
+fn State.decide(edit self, suspect_key: Int, verdict: Verdict) {
+  @undecided -= 1
+  @mark(Range.of_key(suspect_key), verdict)
 }
 
 fn State.mark(edit self, range: Range, verdict: Verdict) {
@@ -156,7 +161,7 @@ fn State.mark(edit self, range: Range, verdict: Verdict) {
 
 fn State.progress(self) -> LogLine {
   left = @pending.size + @in_progress
-  "{@examined} ranges examined, {left} queued, {@found.cleared} suspects cleared, {@found.wrong.size} wrong rows"
+  "ranges: {@examined} examined, {left} queued; rows: {@undecided} to recheck, {@found.wrong.size} wrong"
 }
 
 fn State.take_found(edit self) -> Found { replace(edit @found, Found {}) }

@@ -136,7 +136,7 @@ test "a long run shows its progress, and reports what it has at its time limit" 
     expect run_command("{compare} --time-limit 15s") == CommandResult {
       exit_code: 3,
       stdout: report_stopped_because("its time limit passed"),
-      stderr: "rowdiff: 10 ranges examined, 0 queued, 0 suspects cleared, 0 wrong rows\n",
+      stderr: "rowdiff: ranges: 10 examined, 0 queued; rows: 1 to recheck, 0 wrong\n",
     }
   })
 }
