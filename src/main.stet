@@ -25,7 +25,7 @@ const trouble_exit_code: u8 = 2
 const grace_period = 30s
 
 // The two sides share a pool that holds at most 1,024 connections.
-type QueryCount = Int where 1 <= it <= 512
+type QueryCount = Int where 1 <= it <= 500
 type Timeout = Duration where it > 0s, "must be more than 0s"
 type Wait = Duration where it >= 0s, "can't be negative"
 

@@ -23,7 +23,7 @@ pub fn open(url: settings.Postgres, slots: Int) -> db.Database {
     .with_setting("IntervalStyle", "postgres")
 
   var database = db.open(tuned, db.all_serializable())
-  database.set_max_connections(slots)
+  database.set_max_connections(slots + 2)    // The library warns about a pool of fewer than four.
   database.set_transaction_timeout(forever)  // Each query is given its own time limit.
   database.batch_reads = false               // Or a slow query could make a quick one time out.
   database

@@ -100,8 +100,8 @@ fn Definition.table(self, key_name: Str) -> Table {
   }
 
   Table {
-    name: sql.any_sql(@relation.quoted),
-    key: sql.any_sql(key.quoted),
+    name: sql_name(@relation.quoted),
+    key: sql_name(key.quoted),
     version: @version(),
     values: [],
     position,
@@ -110,7 +110,7 @@ fn Definition.table(self, key_name: Str) -> Table {
 
 fn Definition.version(self) -> Sql {
   if @choice.version is some(name) {
-    return "coalesce({sql.any_sql(@attribute(name).quoted)}::text, '')"
+    return "coalesce({sql_name(@attribute(name).quoted)}::text, '')"
   }
 
   if @relation.has_xmin { return "xmin::text" }
@@ -133,6 +133,17 @@ fn Definition.position_kind(self) -> PositionKind {
   }
 }
 
+// The library won't send a statement that has either of these characters in a name.
+fn sql_name(quoted: Str) -> Sql {
+  if quoted.contains(`""`) or quoted.has('\\') {
+    fail Unsuitable {
+      message: "a name can't have a quotation mark or a backslash, as {quoted} does",
+    }
+  }
+
+  sql.any_sql(quoted)
+}
+
 fn position_query(choice: Choice) -> Sql {
   "({sql.any_sql(choice.position.trim().trim_suffix(";"))})"
 }
@@ -141,7 +152,7 @@ fn is_integer(type_name: Str) -> Bool { type_name is "smallint" | "integer" | "b
 
 // Warehouses often use wider types, so equal values are made to have the same text.
 fn as_text(attribute: Attribute, other_type: Str) -> Sql {
-  column = sql.any_sql(attribute.quoted)
+  column = sql_name(attribute.quoted)
   match attribute.type_name {
     "numeric" | "money" => "trim_scale({column}::numeric)::text"
     "timestamp with time zone" => "({column} at time zone 'UTC')::text"

@@ -5,6 +5,7 @@ const schema: Sql = """
   create table orders (id integer, "Full Name" text, total numeric, placed timestamptz);
   create table copied (placed timestamp, total numeric, "Full Name" text, id bigint, loaded date);
   create table narrow (id bigint, total numeric);
+  create table odd (id bigint, "a""b" text);
   create view latest as select * from copied
   """
 
@@ -17,10 +18,15 @@ fn choice(table: Str, position: Str = "select 1;", version: Text? = none) -> Cho
 }
 
 // Returns the columns that would be compared, or why the tables can't be.
-fn compared(warehouse: Choice, key: Str = "id", ignored: List<Text> = []) -> Text {
+fn compared(
+  warehouse: Choice,
+  key: Str = "id",
+  ignored: List<Text> = [],
+  source: Str = "orders",
+) -> Text {
   test_db.connect(connection => with db.Pool = db.new_pool(), db.Db = connection {
     tables = match_up(
-      read_definition(:source, choice("orders")),
+      read_definition(:source, choice(source)),
       read_definition(:warehouse, warehouse),
       key,
       ignored,
@@ -47,6 +53,12 @@ test "tables that can't be compared are refused" {
     == "the key has to be an integer, but the source's is numeric"
   expect compared(choice("latest"))
     == "the warehouse's rows have no versions, so give --warehouse-version a column that changes at every write"
+}
+
+test "a column whose name can't be sent is refused, unless it's ignored" {
+  expect compared(choice("odd"), source: "odd")
+    == `a name can't have a quotation mark or a backslash, as "a""b" does`
+  expect compared(choice("odd"), ignored: [`a"b`], source: "odd") == ""
 }
 
 test "positions that can't be compared are refused" {
