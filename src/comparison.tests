@@ -82,6 +82,12 @@ test "suspects are unexamined if the warehouse never catches up"
   expect outcome.not_matching() == [(5, 5, :unexamined(:copying_behind))]
 }
 
+test "suspects are unexamined if the source can't give its position" {
+  Databases.delete(:source, 5)
+  for _ in 0..3 { Databases.position.answer_next(:ok(:problem(:failed))) }
+  expect run(small_plan()).not_matching() == [(5, 5, :unexamined(:failed))]
+}
+
 test "a row that changes before every recheck is unexamined"
     with Databases = FakeDatabases.with_keys(keys_up_to(20)) {
   Databases.put(:source, 5, ["busy", "0"])
