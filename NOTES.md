@@ -21,3 +21,23 @@
 6. The command exits with 0 only if every row was examined and matches.
 
 ## Other rules
+- A verdict is as of the moment that its range was read. The table as a whole has no one snapshot.
+- A differing range holds only wrong rows' keys. Neighboring ranges with one verdict are joined.
+- Every source column is compared unless `--ignore` names it, and the warehouse may have more.
+- Values are compared as text. Trailing zeros in a numeric don't count, a `timestamp` is taken to be
+  in UTC, and `json` is compared by its content if the other side has `jsonb`.
+- A key with more rows in the warehouse than in the source is extra, and with fewer is missing.
+- Rows with a null key are counted, but not compared, and make the comparison incomplete.
+- A suspect is cleared if the two sides agree, or if the warehouse now has what the source had at
+  the look before. One that changes before each of `--max-rechecks` rechecks is unexamined.
+- A row is extra only if the warehouse didn't rewrite it during the wait. So in a warehouse that
+  rewrites every row at each load, extra rows may be left unexamined.
+- A table or a compared column whose name has a `"` or a `\` is refused.
+- A view has no row versions, so it needs `--source-version` or `--warehouse-version`.
+- A query that fails is tried three times. A range or a recheck that times out is split, down to one
+  key. After `--max-failures` are given up on in a row, the search stops.
+- `--max-wrong` stops the search, but suspects that were already found are still rechecked, so more
+  rows than that may be reported.
+- The search rests while 100,000 suspects are waiting for their turn to be rechecked.
+- An offset that only one row has isn't shown as a pattern.
+- After a signal, the report is printed and the program ends by that signal.
