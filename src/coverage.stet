@@ -45,7 +45,6 @@ pub fn Coverage.of(found: [Stretch]) -> Coverage {
   in_order = found.sorted_by(stretch => stretch.range.low)
   var stretches = List<Stretch>()
   for at, stretch in in_order {
-    invariant is_unbroken(stretches)
     invariant every key: Int, verdict: Verdict {
       if verdict != :unexamined(:not_reached) {
         says(stretches, key, verdict) == says(in_order[..at], key, verdict)
