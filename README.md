@@ -6,7 +6,8 @@ key, several at once, and splits the ranges that disagree or time out. A row tha
 suspect until the warehouse has caught up and it has been looked at again.
 
 ## Running it
-Build it with `stet release`, which writes out/main. It needs only the right to read.
+Build it with `stet release`, which writes out/main and the files to keep beside it.
+It needs only the right to read.
 
     export SOURCE_URL=postgres://analyst:secret@live.example/shop
     export WAREHOUSE_URL=postgres://analyst:secret@warehouse.example/shop
@@ -48,9 +49,9 @@ or `timestamptz`, of the same kind on both sides, and is taken on trust:
 most 30 s. `--source-queries`, `--warehouse-queries`, `--source-pause`, `--warehouse-pause` and
 `--timeout` change that, and `--help` lists the rest. The key needs an index on both sides.
 
-**Size.** On four cores shared with the database, ten million rows with three wrong took 19 s and
-13 MB. With a million wrong they took 54 s and 560 MB, since wrong rows are kept for the report. If
-most of a huge table may be wrong, pass `--max-wrong`.
+**Size.** On four cores shared with the database, ten million rows with three wrong took under 20 s
+and 13 MB. With a million wrong they took under a minute and 560 MB, since wrong rows are kept for
+the report. If most of a huge table may be wrong, pass `--max-wrong`.
 
 ## What's proved
 - The report's ranges cover every 64-bit key exactly once. Putting them in order neither invents nor
