@@ -8,6 +8,7 @@ import settings
 import sockets
 import system
 import tasks
+import server/db
 import ./ask { Pace }
 import ./board { Patience }
 import ./comparison { Plan, Positive }
@@ -18,6 +19,9 @@ import ./ranges { PieceCount }
 import ./report
 import ./search { Narrowing }
 import ./tables { Choice, Unsuitable }
+
+// The databases are reached only by the SQL library's calls for reading, which refuse to write.
+claim never uses db.Db except [db.one, db.all, db.raw_rows]
 
 const trouble_exit_code: u8 = 2
 

@@ -20,6 +20,12 @@ const rows: Sql = """
 const compare = "orders --warehouse-table copied --pieces 4 --list-up-to 20"
   + " --source-position 'select made from progress' --warehouse-position 'select copied from progress'"
 
+const at_rest = "--source-position 'select 1' --warehouse-position 'select 1'"
+
+const all_match = CommandResult {
+  stdout: "Every row matches.\nKey ranges: 1 matching, 0 differing, 0 unexamined.\n",
+}
+
 fn with_tables(scene: fn()) {
   test_db.run(
     main,
@@ -39,11 +45,7 @@ fn execute(statement: Sql) {
 }
 
 test "a faithful copy matches" with scenarios {
-  with_tables(() => {
-    expect run_command(compare) == CommandResult {
-      stdout: "Every row matches.\nKey ranges: 1 matching, 0 differing, 0 unexamined.\n",
-    }
-  })
+  with_tables(() => { expect run_command(compare) == all_match })
 }
 
 test "wrong rows are reported, with their patterns" with scenarios {
@@ -193,5 +195,41 @@ test "a comparison that can't start exits with 2" with scenarios {
 
     expect run_command("{compare} --timeout 0s").exit_code == 2
     expect run_command("orders").exit_code == 2
+  })
+}
+
+test "a position query that writes is refused, and writes nothing" with scenarios {
+  with_tables(() => {
+    execute("create sequence counter")
+    execute("""
+      create function advance() returns bigint language sql
+      as 'update progress set made = made + 1 returning made'
+      """)
+
+    side = each("source", "warehouse")
+    query = each(`nextval($$counter$$)`, "advance()")
+    result = run_command("{compare} --{side}-position 'select {query}'")
+    expect result.exit_code == 2 and result.stdout == ""
+    expect result.stderr.contains("rowdiff: can't read the {side}'s table or position")
+    expect test_db.rows("select is_called::text, made from counter, progress") == [["false", "1"]]
+  })
+}
+
+// The SQL library makes each read read-only too, so the test above would pass without the session's
+// own setting. Here each side is a view of its session, and is compared with what that should be.
+test "each side's session is read-only, and gives a query one core" with scenarios {
+  with_tables(() => {
+    execute("create table wanted as select 1 as id, 'on' as read_only, '0' as helpers")
+    execute("""
+      create view session as select 1 as id,
+        current_setting('default_transaction_read_only') as read_only,
+        current_setting('max_parallel_workers_per_gather') as helpers
+      """)
+
+    tables = each(
+      "session --source-version id --warehouse-table wanted",
+      "wanted --warehouse-table session --warehouse-version id",
+    )
+    expect run_command("{tables} {at_rest}") == all_match
   })
 }
