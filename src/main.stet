@@ -11,6 +11,7 @@ import tasks
 import server/db
 import ./ask { Pace }
 import ./board { Patience }
+import ./changes { Column }
 import ./comparison { Plan, Positive }
 import ./databases { Databases }
 import ./json_report
@@ -101,9 +102,9 @@ fn connect(options: Options) -> Postgres {
   Postgres.new(source, warehouse, matched)
 }
 
-fn plan_for(options: Options, connected: Postgres) -> Plan {
+fn plan_for(options: Options, columns: List<Column>) -> Plan {
   Plan {
-    columns: connected.columns,
+    columns,
     pace: Pace {
       timeout: options.timeout,
       source_pause: options.source_pause,
@@ -132,7 +133,7 @@ fn main() -> u8 {
     }
   }
 
-  plan = plan_for(options, connected)
+  plan = plan_for(options, connected.columns)
   (outcome, received) = with Databases = connected {
     sockets.until_signal([:int, :term, :hup], grace_period, () => {
       tasks.limit_waits(options.time_limit else forever, () => comparison.run(plan))

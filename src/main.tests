@@ -26,12 +26,13 @@ const all_match = CommandResult {
   stdout: "Every row matches.\nKey ranges: 1 matching, 0 differing, 0 unexamined.\n",
 }
 
-fn with_tables(scene: fn()) {
+// `source` and `warehouse` are added to the end of that side's address.
+fn with_tables(scene: fn(), source: Str = "", warehouse: Str = "") {
   test_db.run(
     main,
     [],
     autostart: false,
-    settings: ["SOURCE_URL={test_db.url}", "WAREHOUSE_URL={test_db.url}"],
+    settings: ["SOURCE_URL={test_db.url}{source}", "WAREHOUSE_URL={test_db.url}{warehouse}"],
     existing: [schema],
     inserts: [rows],
     scene,
@@ -232,4 +233,73 @@ test "each side's session is read-only, and gives a query one core" with scenari
     )
     expect run_command("{tables} {at_rest}") == all_match
   })
+}
+
+fn plan_from(options: Str) -> Plan {
+  words = "orders --source-position a --warehouse-position b {options}".words().list()
+  plan_for(cli.parse<Options>("rowdiff", words), [])
+}
+
+test "each option reaches its own part of the plan" {
+  options = "--source-queries 3 --warehouse-queries 5 --source-pause 7s --warehouse-pause 11s"
+    + " --timeout 13s --pieces 17 --list-up-to 19 --max-wait 23s --max-rechecks 29"
+    + " --max-failures 31 --max-wrong 37"
+  expect plan_from(options) == Plan {
+    columns: [],
+    pace: Pace { timeout: 13s, source_pause: 7s, warehouse_pause: 11s },
+    narrowing: Narrowing { pieces: 17, list_up_to: 19 },
+    source_slots: 3,
+    warehouse_slots: 5,
+    max_wait: 23s,
+    max_rechecks: 29,
+    patience: Patience { max_failures: 31, max_wrong: 37 },
+  }
+}
+
+test "with no options, the load is what the README says and the search doesn't stop early" {
+  plan = plan_from("")
+  expect plan.source_slots == 2 and plan.warehouse_slots == 4
+  expect plan.pace == Pace { timeout: 30s, source_pause: 0s, warehouse_pause: 0s }
+  expect plan.patience == Patience { max_failures: 20, max_wrong: none, max_waiting: 100_000 }
+}
+
+test "--max-wrong stops the search" with scenarios {
+  with_tables(() => {
+    execute("delete from copied")
+    result = run_command("{compare} --max-wrong 1")
+    expect result.exit_code == 1
+    expect result.stdout.contains("it had found as many wrong rows as --max-wrong asks for")
+    expect result.stdout.contains("the run stopped first")
+  })
+}
+
+// The two addresses lead to different schemas, so neither side's query would work on the other.
+test "each side is read at its own address, by its own version and position" with scenarios {
+  with_tables(
+    () => {
+      execute("create schema live")
+      execute("create view live.item as select id as sku, total, customer, placed from orders")
+      execute("create view live.made as select made from progress")
+      execute("create schema stored")
+      execute("""
+        create view stored.item as select id as sku, total, 0 as loaded from copied where id <> 7
+        """)
+      execute("create view stored.done as select copied from progress")
+
+      expected = """
+        Found 1 wrong row: 1 missing, 0 extra, 0 altered.
+        Key ranges: 2 matching, 1 differing, 0 unexamined.
+
+        Wrong rows:
+          7  missing
+
+        """
+      command = "item --key sku --ignore customer --ignore placed"
+        + " --source-version placed --source-position 'table made'"
+        + " --warehouse-version loaded --warehouse-position 'table done'"
+      expect run_command(command) == CommandResult { exit_code: 1, stdout: expected }
+    },
+    source: "&options=-c%20search_path%3Dlive",
+    warehouse: "&options=-c%20search_path%3Dstored",
+  )
 }
