@@ -1,3 +1,4 @@
+import sim
 import ./coverage { Verdict }
 import ./databases { Databases, Side }
 import ./fakes { FakeDatabases, usual_values }
@@ -174,6 +175,19 @@ test "the search rests while many suspects are waiting for the warehouse"
   )
   expect downloaded_meanwhile < 50
   expect outcome.not_matching() == [(1, 200, :differing)]
+}
+
+// A query holds its slot for the fake's 10 ms and then for the pause, and every kind is asked here.
+test "searches and rechecks together use all of each side's slots, and no more"
+    with Databases = FakeDatabases.with_keys(keys_up_to(60)) {
+  sim.set_max_delay(0ms)
+  for key in 1..=60 by 4 { Databases.delete(:warehouse, key) }
+  (source_slots, warehouse_slots) = each((1, 1), (1, 3), (3, 2))
+  pace = Pace { timeout: 30s, source_pause: each(0ms, 25ms), warehouse_pause: each(0ms, 40ms) }
+
+  expect run(Plan { ..small_plan(), pace, source_slots, warehouse_slots }).wrong.size == 15
+  expect Databases.source.most_begun_within(10ms + pace.source_pause) == source_slots
+  expect Databases.warehouse.most_begun_within(10ms + pace.warehouse_pause) == warehouse_slots
 }
 
 // In the tests below, keys 1 to 3 are written to during the run and are copied late but correctly.

@@ -10,6 +10,7 @@ pub data FakeSide {
   slow_keys: Range? = none,  // So does reading any of these keys.
   failures_left: Int = 0,
   queries: Int = 0,
+  started: List<MonotonicTime> = [],  // When each query began.
   rows_sent: Int = 0,
 }
 
@@ -72,6 +73,11 @@ fn digest_of(key: Int, values: [Text?]) -> Int {
   hash ^ (hash >> 29)
 }
 
+// The most queries that began less than `span` apart.
+pub fn FakeSide.most_begun_within(self, span: Duration) -> Int {
+  @started.map(first => @started.count(other => first <= other < first + span)).max() else 0
+}
+
 fn FakeSide.stamps_in(self, range: Range) -> List<Stamp> {
   @rows.map(row => row.stamp).filter(stamp => range.has(stamp.key))
 }
@@ -88,6 +94,7 @@ fn FakeSide.has_slow_key(self, range: Range) -> Bool {
 
 fn FakeSide.reply<T: Owned>(edit self, take answer: T, is_slow: Bool = false) -> Reply<T> {
   @queries += 1
+  @started.push(Clock.monotonic())
   Sim.delay(if is_slow { 3_600_000 } else { 10 })
   if @failures_left > 0 {
     @failures_left -= 1

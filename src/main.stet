@@ -4,6 +4,7 @@
 import cli
 import error
 import io
+import semaphore
 import settings
 import sockets
 import system
@@ -23,6 +24,14 @@ import ./tables { Choice, Unsuitable }
 
 // The databases are reached only by the SQL library's calls for reading, which refuse to write.
 claim never uses db.Db except [db.one, db.all, db.raw_rows]
+
+// Every query of a comparison is sent while its task holds a slot.
+claim before Databases.occupied inside semaphore.with_permit { true }
+claim before Databases.summary inside semaphore.with_permit { true }
+claim before Databases.stamps inside semaphore.with_permit { true }
+claim before Databases.rows inside semaphore.with_permit { true }
+claim before Databases.keyless inside semaphore.with_permit { true }
+claim before Databases.position inside semaphore.with_permit { true }
 
 const trouble_exit_code: u8 = 2
 
