@@ -26,6 +26,8 @@
 - Every source column is compared unless `--ignore` names it, and the warehouse may have more.
 - Values are compared as text. Trailing zeros in a numeric don't count, a `timestamp` is taken to be
   in UTC, and `json` is compared by its content if the other side has `jsonb`.
+- A server's own defaults for how to write dates, intervals, floats and bytes don't count. If an
+  address sets `IntervalStyle`, and the two sides then have different ones, they're refused.
 - A key with more rows in the warehouse than in the source is extra, and with fewer is missing.
 - Rows with a null key are counted, but not compared, and make the comparison incomplete.
 - A suspect is cleared if the two sides agree, or if the warehouse now has what the source had at

@@ -303,3 +303,18 @@ test "each side is read at its own address, by its own version and position" wit
     warehouse: "&options=-c%20search_path%3Dstored",
   )
 }
+
+// An address's own setting wins over the program's, and equal intervals would then look altered.
+test "sides that write intervals differently are refused" with scenarios {
+  with_tables(
+    () => {
+      execute("alter table orders add lasted interval default '1 day 2 hours'")
+      execute("alter table copied add lasted interval default '1 day 2 hours'")
+      expect run_command(compare) == CommandResult {
+        exit_code: 2,
+        stderr: "rowdiff: the source's IntervalStyle is postgres, but the warehouse's is iso_8601, so equal values would differ\n",
+      }
+    },
+    warehouse: "&options=-c%20IntervalStyle%3Diso_8601",
+  )
+}

@@ -36,6 +36,7 @@ pub type Definition {
   relation: Relation,
   attributes: List<Attribute>,
   position_type: Text,
+  interval_style: Text,
 }
 
 pub fn read_definition(side: Side, choice: Choice) -> Definition {
@@ -55,7 +56,9 @@ pub fn read_definition(side: Side, choice: Choice) -> Definition {
 
   position_type =
     row.required(db.one<Text>(db.unchecked("select pg_typeof({position_query(choice)})::text")))
-  Definition { side, choice, relation, attributes, position_type }
+  interval_style =
+    row.required(db.one<Text>(db.unchecked("select current_setting('IntervalStyle')")))
+  Definition { side, choice, relation, attributes, position_type, interval_style }
 }
 
 // Every column of the source is compared, unless it's ignored. The warehouse may have others.
@@ -64,6 +67,13 @@ pub fn match_up(source: Definition, warehouse: Definition, key: Str, ignored: [T
   if source.position_kind() != warehouse.position_kind() {
     fail Unsuitable {
       message: "the source's position is of type {source.position_type}, but the warehouse's is {warehouse.position_type}",
+    }
+  }
+
+  // We ask both sides for one style, but a setting in an address wins over ours.
+  if source.interval_style != warehouse.interval_style {
+    fail Unsuitable {
+      message: "the source's IntervalStyle is {source.interval_style}, but the warehouse's is {warehouse.interval_style}, so equal values would differ",
     }
   }
 
