@@ -9,6 +9,9 @@
   the row's last change, but may be later: while copying is stalled, no row is confirmed as wrong.
 - **May the keys of a range that timed out ever match?** We take it that they may, but only through
   smaller ranges that both sides did answer for. A timeout itself is never evidence of a match.
+- **Do rows that row-level security hides from our role count?** We take it that they do, so such a
+  table is refused, and a view of one is unexamined. That stops a role whose policy shows it every
+  row too. With `options=-c%20row_security%3Don` in its address, a side is just the rows it shows.
 
 ## Rules that must always hold
 1. Every key is in exactly one range of the report: matching, differing or unexamined.

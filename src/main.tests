@@ -318,3 +318,42 @@ test "sides that write intervals differently are refused" with scenarios {
     warehouse: "&options=-c%20IntervalStyle%3Diso_8601",
   )
 }
+
+// Key 7 is missing from the copy, but the policy keeps it from our sight on both sides.
+fn hide_a_wrong_row(table: Sql) {
+  execute("delete from copied where id = 7")
+  execute("create policy partly on {table} using (id <> 7)")
+  execute("alter table {table} enable row level security, force row level security")
+}
+
+test "a table whose rows may be hidden by a policy is refused" with scenarios {
+  with_tables(() => {
+    side = each("source", "warehouse")
+    hide_a_wrong_row(if side == "source" { "orders" } else { "copied" })
+    expect run_command(compare) == CommandResult {
+      exit_code: 2,
+      stderr: "rowdiff: row-level security may hide some of the {side}'s rows, so use a role that bypasses it\n",
+    }
+  })
+}
+
+test "a view of such a table is unexamined" with scenarios {
+  with_tables(() => {
+    scenarios.allow_wrong_statements()
+    hide_a_wrong_row("orders")
+    execute("create view seen as table orders")
+    result = run_command("seen --source-version id --warehouse-table copied {at_rest}")
+    expect result.exit_code == 3
+    expect result.stdout.contains("Key ranges: 0 matching, 0 differing,")
+  })
+}
+
+test "an address can ask for just the rows that a policy shows" with scenarios {
+  with_tables(
+    () => {
+      hide_a_wrong_row("orders")
+      expect run_command(compare) == all_match
+    },
+    source: "&options=-c%20row_security%3Don",
+  )
+}

@@ -16,9 +16,11 @@ pub type Postgres { source: Server, warehouse: Server, pub readonly columns: Lis
 // `slots` is the total for both sides, because two databases on one server share a count.
 pub fn open(url: settings.Postgres, slots: Int) -> db.Database {
   // A query takes one core and can't write, and a value has the same text on every server.
+  // With row_security off, a query fails if a policy could leave out some of its rows.
   tuned = url
     .with_setting("max_parallel_workers_per_gather", "0")
     .with_setting("default_transaction_read_only", "on")
+    .with_setting("row_security", "off")
     .with_setting("bytea_output", "hex")
     .with_setting("IntervalStyle", "postgres")
 

@@ -26,7 +26,7 @@ pub data Tables { source: Table, warehouse: Table, columns: List<Column> }
 // The tables can't be compared as the user asked.
 pub data Unsuitable { message: Text }
 
-data Relation is sql.Row { quoted: Text, has_xmin: Bool }
+data Relation is sql.Row { quoted: Text, has_xmin: Bool, is_filtered: Bool }
 data Attribute is sql.Row { name: Text, quoted: Text, type_name: Text }
 
 // One side, as its database describes it.
@@ -41,10 +41,17 @@ pub type Definition {
 
 pub fn read_definition(side: Side, choice: Choice) -> Definition {
   relation = db.one<Relation>(db.unchecked("""
-    select oid::regclass::text as quoted, relkind in ('r', 'p', 'm') as has_xmin
+    select oid::regclass::text as quoted, relkind in ('r', 'p', 'm') as has_xmin,
+      row_security_active(oid) and current_setting('row_security') = 'off' as is_filtered
     from pg_class where oid = to_regclass({choice.table})
     """))
     else fail Unsuitable { message: "the {side} has no table {choice.table}" }
+
+  if relation.is_filtered {
+    fail Unsuitable {
+      message: "row-level security may hide some of the {side}'s rows, so use a role that bypasses it",
+    }
+  }
 
   attributes = db.all<Attribute>(db.unchecked("""
     select attname::text as name, quote_ident(attname) as quoted,
