@@ -40,7 +40,11 @@ pub fn summary(pace: Pace, side: Side, range: Range) -> Summary {
 }
 
 pub fn stamps(pace: Pace, side: Side, range: Range) -> List<Stamp> {
-  claim if succeeds { Databases.stamps(side, range) returned :ok(:answer(_)) }
+  claim if succeeds {
+    any Databases.stamps(asked_side, asked) returned reply {
+      asked_side == side and asked == range and reply is :ok(:answer(answer)) and answer == result
+    }
+  }
 
   query(pace, side, () => if Databases.stamps(side, range) is :ok(reply) {
     reply

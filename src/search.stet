@@ -43,6 +43,19 @@ pub fn examine(pace: Pace, narrowing: Narrowing, range: Range) -> Step {
       }
   }
 
+  // The suspects are exactly the keys on which those two listings differ.
+  claim if result is :listed(_, suspects) {
+    any ask.stamps(_, side, asked) returned source {
+      side is :source
+        and asked == range
+        and any ask.stamps(_, other_side, other_asked) returned warehouse {
+          other_side is :warehouse
+            and other_asked == range
+            and sightings.are_differences(suspects, source, warehouse)
+        }
+    }
+  }
+
   // A question that went unanswered never leads to a match, of the range or of any part of it.
   claim if ask.summary failed _ or ask.stamps failed _ { result is :split(_) | :unexamined(_) }
   claim if result is :split(pieces) { pieces.size >= 2 and ranges.tiles(pieces, range) }
@@ -78,7 +91,7 @@ fn compare(pace: Pace, narrowing: Narrowing, range: Range) -> Step {
 
   in_warehouse = ask.stamps(pace, :warehouse, range)
   in_source = ask.stamps(pace, :source, range)
-  suspects = sightings.pair_up(in_source, in_warehouse).filter(seen => seen.differs())
+  suspects = sightings.find_differing(in_source, in_warehouse)
   :listed(range.without(suspects.map(seen => seen.key)), suspects)
 }
 

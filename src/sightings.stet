@@ -1,4 +1,6 @@
 // What the two sides held for a key, at one look.
+part proofs/sightings
+
 import ./databases { Side, Stamp }
 
 // A side normally has one row for a key or none, but a copier that repeats itself can leave more.
@@ -11,14 +13,86 @@ fn same_contents(a: [Stamp], b: [Stamp]) -> Bool {
   a.size == b.size and every i in 0..a.size { a[i].digest == b[i].digest }
 }
 
+// How many of a listing's rows have this key and these contents.
+spec fn copies(listing: [Stamp], key: Int, digest: Int) -> Int {
+  listing.count(stamp => stamp.key == key and stamp.digest == digest)
+}
+
+// The two listings have the same rows for this key, each the same number of times.
+spec fn agree_on(source: [Stamp], warehouse: [Stamp], key: Int) -> Bool {
+  every digest: Int {
+    copies(source, key, digest) == copies(warehouse, key, digest)
+  }
+}
+
+// `rows` are the listing's rows for this key, in order of digest.
+spec fn are_rows_of(rows: [Stamp], listing: [Stamp], key: Int) -> Bool {
+  is_in_order(rows)
+    and every digest: Int { with_digest(rows, digest) == copies(listing, key, digest) }
+}
+
+spec fn with_digest(rows: [Stamp], digest: Int) -> Int {
+  rows.count(stamp => stamp.digest == digest)
+}
+
+spec fn is_in_order(rows: [Stamp]) -> Bool {
+  every late in 0..rows.size {
+    every early in 0..late { rows[early].digest <= rows[late].digest }
+  }
+}
+
+// There's a sighting for each key on which the listings differ, with its rows, and for no other.
+pub spec fn are_differences(found: [Sighting], source: [Stamp], warehouse: [Stamp]) -> Bool {
+  (every key: Int {
+    found.any(seen => seen.key == key) == not agree_on(source, warehouse, key)
+  })
+    and every seen in found {
+      are_rows_of(seen.source, source, seen.key)
+        and are_rows_of(seen.warehouse, warehouse, seen.key)
+    }
+}
+
+// The sightings are in order of key.
+pub fn find_differing(source: [Stamp], warehouse: [Stamp]) -> List<Sighting> {
+  claim are_differences(result, source, warehouse)
+
+  paired = pair_up(source, warehouse)
+  prove every seen in paired { seen.differs() == not agree_on(source, warehouse, seen.key) } by {
+    same_digests_have_same_counts(seen.source, seen.warehouse)
+    same_counts_have_same_digests(seen.source, seen.warehouse)
+  }
+
+  paired.filter(seen => seen.differs())
+}
+
 // Returns a sighting for each key that has a row on either side, in order of key.
 pub fn pair_up(source: [Stamp], warehouse: [Stamp]) -> List<Sighting> {
-  var stamps =
-    source.map(stamp => (Side.source, stamp)) + warehouse.map(stamp => (Side.warehouse, stamp))
-  stamps.sort_by(((_, stamp)) => (stamp.key, stamp.digest, stamp.version[..]))
+  claim every key: Int {
+    result.any(seen => seen.key == key)
+      == (source.any(stamp => stamp.key == key) or warehouse.any(stamp => stamp.key == key))
+  }
 
+  claim every seen in result {
+    are_rows_of(seen.source, source, seen.key) and are_rows_of(seen.warehouse, warehouse, seen.key)
+  }
+
+  stamps = merge(source, warehouse)
+  spec merged = stamps
   var sightings = List<Sighting>()
-  for (side, stamp) in take stamps {
+  for at, (side, stamp) in take stamps {
+    invariant (at == 0) == (sightings.size == 0)
+    invariant if at > 0 { ends_at(sightings[sightings.size - 1], merged[at - 1].1) }
+    invariant every late in 0..sightings.size {
+      every early in 0..late { sightings[early].key < sightings[late].key }
+    }
+
+    invariant every key: Int {
+      sightings.any(seen => seen.key == key) == merged[..at].any(each => each.1.key == key)
+    }
+
+    invariant every seen in sightings { holds(seen.source, merged[..at], :source, seen.key) }
+    invariant every seen in sightings { holds(seen.warehouse, merged[..at], :warehouse, seen.key) }
+
     if sightings.last()?.key != stamp.key { sightings.push(Sighting { key: stamp.key }) }
     edit sighting = sightings[sightings.size - 1]
     match side {
@@ -28,6 +102,18 @@ pub fn pair_up(source: [Stamp], warehouse: [Stamp]) -> List<Sighting> {
   }
 
   sightings
+}
+
+// Both listings as one, in order of key and then of digest.
+fn merge(source: [Stamp], warehouse: [Stamp]) -> List<(Side, Stamp)> {
+  claim is_merge_of(result, source, warehouse)
+
+  var stamps =
+    source.map(stamp => (Side.source, stamp)) + warehouse.map(stamp => (Side.warehouse, stamp))
+  proof labels_keep_copies(source, :source)
+  proof labels_keep_copies(warehouse, :warehouse)
+  stamps.sort_by(((_, stamp)) => (stamp.key, stamp.digest, stamp.version[..]))
+  stamps
 }
 
 pub type Ruling = cleared | wrong | changed

@@ -1,7 +1,7 @@
 fn stamp(key: Int, digest: Int, version: Str = "1") -> Stamp { Stamp { key, digest, version } }
 
 fn differing_keys(source: [Stamp], warehouse: [Stamp]) -> List<Int> {
-  pair_up(source, warehouse).filter(seen => seen.differs()).map(seen => seen.key)
+  find_differing(source, warehouse).map(seen => seen.key)
 }
 
 test "missing, extra, altered and repeated rows differ" {
