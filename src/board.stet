@@ -1,6 +1,6 @@
 // What the tasks of one comparison share: the work that's left, and what has been found.
 import tasks
-import ./coverage { Reason, Stretch, Verdict }
+import ./coverage { Reason, Stretch, Verdict, says }
 import ./findings { WrongRow }
 import ./ranges { Range }
 import ./recheck { Suspect }
@@ -48,6 +48,10 @@ pub data Found {
   stop: Stop? = none,  // Why no more ranges were taken.
 }
 
+fn Found.mark(edit self, range: Range, verdict: Verdict) {
+  @stretches.push(Stretch { range, verdict })
+}
+
 pub type State {
   patience: Patience,
   pending: List<Range> = [],  // A stack, so that it stays small however large the table is.
@@ -58,6 +62,32 @@ pub type State {
   failed_ranges: Size = 0,    // In a row.
   failed_rechecks: Size = 0,  // In a row.
   found: Found = Found {},
+}
+  claim lists_each_differing_key(@found.stretches, @found.wrong)
+
+// The differing keys are exactly those of the wrong rows.
+pub spec fn lists_each_differing_key(stretches: [Stretch], wrong: [WrongRow]) -> Bool {
+  every key: Int {
+    says(stretches, key, :differing) == wrong.any(row => row.key == key)
+  }
+}
+
+// The one change to the verdicts is that this key got this one.
+spec fn gives_only(before: Found, after: Found, decided: Int, given: Verdict) -> Bool {
+  every key: Int, verdict: Verdict {
+    says(after.stretches, key, verdict)
+      == (says(before.stretches, key, verdict) or (key == decided and verdict == given))
+  }
+}
+
+// Whether examining a range ended in this verdict for this key.
+spec fn settles(step: Step, range: Range, key: Int, verdict: Verdict) -> Bool {
+  match step {
+    :matches => range.has(key) and verdict is :matching
+    :listed(matching, _) => matching.any(run => run.has(key)) and verdict is :matching
+    :unexamined(reason) => range.has(key) and verdict is :unexamined(given) and given == reason
+    :split(_) => false
+  }
 }
 
 pub fn State.new(patience: Patience) -> State { State { patience } }
@@ -93,6 +123,21 @@ fn State.finish_range(edit self, range: Range, take step: Step) {
       == (old @found).stretches.count(each => each.verdict is :matching)
   }
 
+  // The step's verdicts go to the keys that it's about, and to no others.
+  claim every key: Int, verdict: Verdict {
+    says(@found.stretches, key, verdict)
+      == (says((old @found).stretches, key, verdict) or settles(old step, range, key, verdict))
+  }
+
+  // Its suspects all wait for a recheck, and its pieces are all queued unless the search has
+  // stopped.
+  claim @suspects.map(suspect => suspect.seen)
+    == (old @suspects).map(suspect => suspect.seen)
+      + if old step is :listed(_, suspects) { suspects } else { [] }
+  claim if old step is :split(pieces) and @found.stop is none {
+    @pending == old @pending + pieces.reversed()
+  }
+
   @in_progress -= 1
   @examined += 1
   match step {
@@ -104,14 +149,14 @@ fn State.finish_range(edit self, range: Range, take step: Step) {
   if @failed_ranges >= @patience.max_failures { @stop_searching(:unanswered) }
 
   match take step {
-    :matches => @mark(range, :matching)
+    :matches => @found.mark(range, :matching)
     :split(pieces) => @offer(pieces)
     :listed(matching, suspects) => {
-      for run in matching { @mark(run, :matching) }
+      for run in matching { @found.mark(run, :matching) }
       @undecided += suspects.size
       for seen in take suspects { @suspects.push(Suspect { seen }) }
     }
-    :unexamined(reason) => @mark(range, :unexamined(reason))
+    :unexamined(reason) => @found.mark(range, :unexamined(reason))
   }
 
   changed.wake_all()
@@ -134,29 +179,36 @@ fn State.count_recheck(edit self, was_answered: Bool) {
 fn State.has_given_up_rechecking(self) -> Bool { @failed_rechecks >= @patience.max_failures }
 
 fn State.clear(edit self, key: Int) {
+  claim gives_only(old @found, @found, key, :matching)
+
   @found.cleared += 1
-  @decide(key, :matching)
+  @undecided -= 1
+  @found.mark(Range.of_key(key), :matching)
 }
 
 fn State.confirm(edit self, take row: WrongRow) {
-  @decide(row.key, :differing)
+  claim gives_only(old @found, @found, (old row).key, :differing)
+  claim @found.wrong == (old @found).wrong + [old row]
+
+  @undecided -= 1
+  @found.mark(Range.of_key(row.key), :differing)
   @found.wrong.push(row)
   if @patience.max_wrong is some(most) and @found.wrong.size >= most {
     @stop_searching(:enough_wrong)
   }
 }
 
-fn State.look_later(edit self, take suspect: Suspect) { @suspects.push(suspect) }
+fn State.look_later(edit self, take suspect: Suspect) {
+  claim @found == old @found and @suspects == old @suspects + [old suspect]
 
-fn State.leave(edit self, key: Int, reason: Reason) { @decide(key, :unexamined(reason)) }
-
-fn State.decide(edit self, suspect_key: Int, verdict: Verdict) {
-  @undecided -= 1
-  @mark(Range.of_key(suspect_key), verdict)
+  @suspects.push(suspect)
 }
 
-fn State.mark(edit self, range: Range, verdict: Verdict) {
-  @found.stretches.push(Stretch { range, verdict })
+fn State.leave(edit self, key: Int, reason: Reason) {
+  claim gives_only(old @found, @found, key, :unexamined(reason))
+
+  @undecided -= 1
+  @found.mark(Range.of_key(key), :unexamined(reason))
 }
 
 fn State.progress(self) -> LogLine {
@@ -164,4 +216,9 @@ fn State.progress(self) -> LogLine {
   "ranges: {@examined} examined, {left} queued; rows: {@undecided} to recheck, {@found.wrong.size} wrong"
 }
 
-fn State.take_found(edit self) -> Found { replace(edit @found, Found {}) }
+fn State.take_found(edit self) -> Found {
+  claim result == old @found
+  claim lists_each_differing_key(result.stretches, result.wrong)
+
+  replace(edit @found, Found {})
+}
