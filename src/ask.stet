@@ -54,6 +54,12 @@ pub fn stamps(pace: Pace, side: Side, range: Range) -> List<Stamp> {
 }
 
 pub fn rows(pace: Pace, side: Side, keys: [Int]) -> List<Row> {
+  claim if succeeds {
+    any Databases.rows(asked_side, asked) returned reply {
+      asked_side == side and asked == keys and reply is :ok(:answer(answer)) and answer == result
+    }
+  }
+
   query(pace, side, () => if Databases.rows(side, keys) is :ok(reply) {
     reply
   } else {
@@ -62,6 +68,8 @@ pub fn rows(pace: Pace, side: Side, keys: [Int]) -> List<Row> {
 }
 
 pub fn keyless(pace: Pace, side: Side) -> Size {
+  claim if succeeds { Databases.keyless(side) returned :ok(:answer(result)) }
+
   query(pace, side, () => if Databases.keyless(side) is :ok(reply) {
     reply
   } else {
@@ -70,6 +78,8 @@ pub fn keyless(pace: Pace, side: Side) -> Size {
 }
 
 pub fn position(pace: Pace, side: Side) -> Int? {
+  claim if succeeds { Databases.position(side) returned :ok(:answer(result)) }
+
   query(pace, side, () => if Databases.position(side) is :ok(reply) {
     reply
   } else {

@@ -1,10 +1,12 @@
 // Looks at suspects again, once the warehouse has caught up with the source.
+part proofs/recheck
+
 import tasks
 import ./ask { Pace }
 import ./coverage { Reason }
-import ./databases { Row, Unanswered }
+import ./databases { Row, Stamp, Unanswered }
 import ./search { reason_for }
-import ./sightings { Sighting }
+import ./sightings { Sighting, agree_on, are_rows_of, have_same_digests }
 
 const poll_interval = 1s
 const batch_size = 500
@@ -16,6 +18,8 @@ pub data Suspect { seen: Sighting, rechecks: Size = 0 }
 pub type Batch { pub readonly suspects: List<Suspect> }
 
 pub fn Batch.halves(self) -> List<Batch> {
+  claim result.size == 2 and result[0].suspects + result[1].suspects == @suspects
+
   middle = @suspects.size / 2
   [Batch { suspects: copy @suspects[..middle] }, Batch { suspects: copy @suspects[middle..] }]
 }
@@ -31,6 +35,11 @@ pub fn wait_for_copying(pace: Pace, max_wait: Duration, suspects: [Suspect]) -> 
         other_side is :warehouse and has_passed(copied, needed)
       }
     }
+  }
+
+  // The batches hold only suspects that it waited for.
+  claim if succeeds {
+    every batch in result { batch.suspects.all(each => suspects.has(each)) }
   }
 
   source_position = ask.position(pace, :source) catch problem { fail reason_for(problem) }
@@ -67,17 +76,70 @@ pub fn look_again(pace: Pace, batch: Batch) -> List<Outcome> {
     if side is :source { ask.rows(side: :warehouse) returned _ }
   }
 
-  keys = batch.suspects.map(suspect => suspect.seen.key)
-  in_warehouse = ask.rows(pace, :warehouse, keys).group_by(row => row.stamp.key)
-  in_source = ask.rows(pace, :source, keys).group_by(row => row.stamp.key)
+  // Each outcome is about its own suspect, and follows from the rows that the two sides sent.
+  claim if succeeds {
+    any ask.rows(_, side, keys) returned source {
+      side is :source
+        and keys == batch.suspects.map(suspect => suspect.seen.key)
+        and any ask.rows(_, other_side, other_keys) returned warehouse {
+          other_side is :warehouse
+            and other_keys == keys
+            and result.size == batch.suspects.size
+            and every at, suspect in batch.suspects {
+              is_fair(result[at], suspect.seen, stamps_of(source), stamps_of(warehouse))
+            }
+        }
+    }
+  }
 
-  batch.suspects.map(suspect => {
+  keys = batch.suspects.map(suspect => suspect.seen.key)
+  warehouse = ask.rows(pace, :warehouse, keys)
+  source = ask.rows(pace, :source, keys)
+  outcomes_of(batch.suspects, source, warehouse)
+}
+
+spec fn stamps_of(rows: [Row]) -> [Stamp] { rows.map(row => row.stamp) }
+
+// `source` and `warehouse` are all the rows that the second look found, for any key.
+spec fn is_fair(outcome: Outcome, first: Sighting, source: [Stamp], warehouse: [Stamp]) -> Bool {
+  match outcome {
+    :cleared =>
+      agree_on(source, warehouse, first.key) or are_rows_of(first.source, warehouse, first.key)
+    :wrong(_, _) =>
+      not agree_on(source, warehouse, first.key) and are_rows_of(first.source, source, first.key)
+    :changed(second) => second.key == first.key
+      and are_rows_of(second.source, source, first.key)
+      and are_rows_of(second.warehouse, warehouse, first.key)
+  }
+}
+
+fn outcomes_of(suspects: [Suspect], source: [Row], warehouse: [Row]) -> List<Outcome> {
+  claim result.size == suspects.size and every at, suspect in suspects {
+    is_fair(result[at], suspect.seen, stamps_of(source), stamps_of(warehouse))
+  }
+
+  in_source = source.group_by(row => row.stamp.key)
+  in_warehouse = warehouse.group_by(row => row.stamp.key)
+  prove is_grouped(in_source, source) and is_grouped(in_warehouse, warehouse)
+  suspects.map(suspect => {
     key = suspect.seen.key
-    outcome_of(suspect.seen, rows_of(key, in_source), rows_of(key, in_warehouse))
+    (original, copied) = (rows_of(key, in_source), rows_of(key, in_warehouse))
+    proof own_rows_are_enough(
+      suspect.seen,
+      stamps_of(original),
+      stamps_of(copied),
+      stamps_of(source),
+      stamps_of(warehouse),
+    )
+    outcome_of(suspect.seen, original, copied)
   })
 }
 
 fn rows_of(key: Int, by_key: Map<Int, List<Row>>) -> List<Row> {
+  claim every all: List<Row> {
+    if is_grouped(by_key, all) { are_rows_of(stamps_of(result), stamps_of(all), key) }
+  }
+
   rows = by_key.get(key) else return []
   rows.sorted_by(row => (row.stamp.digest, row.stamp.version[..]))
 }
@@ -88,6 +150,8 @@ fn outcome_of(first: Sighting, take source: List<Row>, take warehouse: List<Row>
       and (in_source.size != in_warehouse.size
         or any i in 0..in_source.size { in_source[i].stamp.digest != in_warehouse[i].stamp.digest })
   }
+
+  claim follows_from(result, first, stamps_of(old source), stamps_of(old warehouse))
 
   second = Sighting {
     key: first.key,

@@ -19,14 +19,14 @@ spec fn copies(listing: [Stamp], key: Int, digest: Int) -> Int {
 }
 
 // The two listings have the same rows for this key, each the same number of times.
-spec fn agree_on(source: [Stamp], warehouse: [Stamp], key: Int) -> Bool {
+pub spec fn agree_on(source: [Stamp], warehouse: [Stamp], key: Int) -> Bool {
   every digest: Int {
     copies(source, key, digest) == copies(warehouse, key, digest)
   }
 }
 
 // `rows` are the listing's rows for this key, in order of digest.
-spec fn are_rows_of(rows: [Stamp], listing: [Stamp], key: Int) -> Bool {
+pub spec fn are_rows_of(rows: [Stamp], listing: [Stamp], key: Int) -> Bool {
   is_in_order(rows)
     and every digest: Int { with_digest(rows, digest) == copies(listing, key, digest) }
 }
@@ -39,6 +39,10 @@ spec fn is_in_order(rows: [Stamp]) -> Bool {
   every late in 0..rows.size {
     every early in 0..late { rows[early].digest <= rows[late].digest }
   }
+}
+
+pub spec fn have_same_digests(a: [Stamp], b: [Stamp]) -> Bool {
+  a.size == b.size and every i in 0..a.size { a[i].digest == b[i].digest }
 }
 
 // There's a sighting for each key on which the listings differ, with its rows, and for no other.
@@ -58,8 +62,7 @@ pub fn find_differing(source: [Stamp], warehouse: [Stamp]) -> List<Sighting> {
 
   paired = pair_up(source, warehouse)
   prove every seen in paired { seen.differs() == not agree_on(source, warehouse, seen.key) } by {
-    same_digests_have_same_counts(seen.source, seen.warehouse)
-    same_counts_have_same_digests(seen.source, seen.warehouse)
+    digests_show_agreement(seen.source, seen.warehouse, source, warehouse, seen.key)
   }
 
   paired.filter(seen => seen.differs())
@@ -126,6 +129,11 @@ pub fn rule_on(first: Sighting, second: Sighting) -> Ruling {
 
   // A row that differs, and that nothing has touched, is never let off.
   claim if second.differs() and second == first { result is :wrong }
+
+  // Nor is one whose copy is neither what the source has, nor what it had.
+  claim (result is :cleared)
+    == (have_same_digests(second.warehouse, second.source)
+      or have_same_digests(second.warehouse, first.source))
 
   // A busy row may never be equal at one look, but it's enough that the copy of it arrived.
   if not second.differs() or same_contents(second.warehouse, first.source) { return :cleared }

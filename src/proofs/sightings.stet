@@ -46,15 +46,26 @@ proof fn labels_keep_copies(listing: [Stamp], label: Side) {
   }
 }
 
-spec fn have_same_digests(a: [Stamp], b: [Stamp]) -> Bool {
-  a.size == b.size and every i in 0..a.size { a[i].digest == b[i].digest }
+// Two listings agree on a key just when their rows for it have the same digests, item by item.
+pub proof fn digests_show_agreement(
+  a: [Stamp],
+  b: [Stamp],
+  listing_a: [Stamp],
+  listing_b: [Stamp],
+  key: Int,
+) {
+  require are_rows_of(a, listing_a, key), are_rows_of(b, listing_b, key)
+  claim have_same_digests(a, b) == agree_on(listing_a, listing_b, key)
+
+  same_digests_have_same_counts(a, b)
+  same_counts_have_same_digests(a, b)
 }
 
 spec fn have_same_counts(a: [Stamp], b: [Stamp]) -> Bool {
   every digest: Int { with_digest(a, digest) == with_digest(b, digest) }
 }
 
-proof fn same_digests_have_same_counts(a: [Stamp], b: [Stamp]) {
+pub proof fn same_digests_have_same_counts(a: [Stamp], b: [Stamp]) {
   claim if have_same_digests(a, b) { have_same_counts(a, b) }
 
   if a.size > 0 and b.size > 0 {
