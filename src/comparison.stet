@@ -4,7 +4,7 @@ import tasks
 import ./ask { Pace, SourceSlots, WarehouseSlots }
 import ./board { Board, Patience, Stop }
 import ./changes { Column }
-import ./coverage { Coverage, Reason }
+import ./coverage { Coverage, Reason, Verdict, says }
 import ./findings { WrongRow }
 import ./ranges { every_key }
 import ./recheck { Batch, Suspect }
@@ -38,6 +38,39 @@ pub data Outcome {
 
 // If the task is canceled, this returns what was found by then.
 pub fn run(plan: Plan) -> Outcome {
+  // The outcome has the board's verdicts, and a wrong row for each key that differs.
+  claim any board.State.take_found(_) returned found {
+    is_permutation(result.wrong, found.wrong) and every key: Int, verdict: Verdict {
+      if verdict != :unexamined(:not_reached) {
+        says(result.coverage.stretches, key, verdict) == says(found.stretches, key, verdict)
+      }
+    }
+  }
+
+  claim board.lists_each_differing_key(result.coverage.stretches, result.wrong)
+
+  // The board hears of a range only what examining that very range found.
+  claim before Board.finish_range(range, step) {
+    any search.examine(_, _, asked) returned found { asked == range and found == step }
+  }
+
+  // A key is cleared or blamed only if that was the outcome of a second look at that very key.
+  claim before Board.clear(key) {
+    any recheck.look_again(_, batch) returned outcomes {
+      any at, suspect in batch.suspects {
+        suspect.seen.key == key and outcomes.get(at) is some(:cleared)
+      }
+    }
+  }
+
+  claim before Board.confirm(row) {
+    any recheck.look_again(_, batch) returned outcomes {
+      any at, suspect in batch.suspects {
+        suspect.seen.key == row.key and outcomes.get(at) is some(:wrong(_, _))
+      }
+    }
+  }
+
   with SourceSlots = Semaphore.new(plan.source_slots),
       WarehouseSlots = Semaphore.new(plan.warehouse_slots),
       Board = board.State.new(plan.patience) {
@@ -59,6 +92,9 @@ pub fn run(plan: Plan) -> Outcome {
 }
 
 fn count_keyless(pace: Pace) -> Keyless {
+  claim if result.source is some(count) { ask.keyless(side: :source) returned count }
+  claim if result.warehouse is some(count) { ask.keyless(side: :warehouse) returned count }
+
   (source, warehouse) = tasks.all(
     () => some(ask.keyless(pace, :source)) catch _ { none },
     () => some(ask.keyless(pace, :warehouse)) catch _ { none },

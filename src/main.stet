@@ -133,6 +133,16 @@ fn report_trouble(message: Str) -> u8 {
 }
 
 fn main() -> u8 {
+  // Once the options are read, only a comparison in which every row matched can end in 0.
+  claim if result == 0 {
+    cli.read<Options> failed _ or any comparison.run(_) returned outcome {
+      outcome.wrong.size == 0
+        and outcome.keyless.source == 0
+        and outcome.keyless.warehouse == 0
+        and every stretch in outcome.coverage.stretches { stretch.verdict is :matching }
+    }
+  }
+
   options = cli.read<Options>("rowdiff") catch e { return cli.report(e) }
   connected = connect(options) catch e {
     return match e {
