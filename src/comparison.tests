@@ -177,6 +177,76 @@ test "the search rests while many suspects are waiting for the warehouse"
   expect outcome.not_matching() == [(1, 200, :differing)]
 }
 
+const awkward_keys: List<Int> = [
+  Int.min_value(),
+  Int.min_value() + 1,
+  -1,
+  0,
+  1,
+  2,
+  1000,
+  Int.max_value(),
+]
+
+// With so few keys and prices, the sides often agree on a key, and often have several rows for one.
+type Holder = both | source | warehouse
+type KeyIndex = Int where 0 <= it <= 7
+type Price = Int where 1 <= it <= 3
+type Few = Int where 2 <= it <= 5
+data Placed { holder: Holder, key_at: KeyIndex, price: Price }
+type Placements = List<Placed> where it.size <= 20
+
+fn prices_on(side: Holder, key: Int, rows: [Placed]) -> List<Price> {
+  held = rows.filter(
+    row => awkward_keys[row.key_at] == key and (row.holder is :both or row.holder == side)
+  )
+  held.map(row => row.price).sorted()
+}
+
+test "a comparison of quiet tables agrees with a plain one of every key" (
+  rows: Placements,
+  pieces: Few,
+  list_up_to: Few,
+) with Databases = FakeDatabases.with_keys([]) {
+  // The warehouse gets its rows in the opposite order.
+  for row in rows.filter(row => row.holder is not :warehouse) {
+    Databases.add(:source, awkward_keys[row.key_at], ["item", "{row.price}"])
+  }
+
+  for row in rows.filter(row => row.holder is not :source).reversed() {
+    Databases.add(:warehouse, awkward_keys[row.key_at], ["item", "{row.price}"])
+  }
+
+  // One recheck has to be enough, since nothing changes.
+  outcome =
+    run(Plan { ..small_plan(), narrowing: Narrowing { pieces, list_up_to }, max_rechecks: 1 })
+
+  var expected = List<(Int, Problem)>()
+  for key in awkward_keys {
+    (source, warehouse) = (prices_on(:source, key, rows), prices_on(:warehouse, key, rows))
+    expect outcome.verdict_on(key)
+      == if source == warehouse { Verdict.matching } else { :differing }
+    if source.size > warehouse.size {
+      expected.push((key, :missing))
+    } else if source.size < warehouse.size {
+      expected.push((key, :extra))
+    } else if source != warehouse {
+      expected.push((key, :altered))
+    }
+  }
+
+  expect outcome.problems() == expected
+  expect outcome.not_matching().all(((_, _, verdict)) => verdict is :differing)
+  expect outcome.cleared == 0 and outcome.stop is none
+}
+
+test "more suspects than fit in one batch are all rechecked"
+    with Databases = FakeDatabases.with_keys([]) {
+  for key in 1..=1001 { Databases.add(:source, key, usual_values(key)) }
+  outcome = run(Plan { ..small_plan(), narrowing: Narrowing { pieces: 2, list_up_to: 2000 } })
+  expect outcome.not_matching() == [(1, 1001, :differing)]
+}
+
 // A query holds its slot for the fake's 10 ms and then for the pause, and every kind is asked here.
 test "searches and rechecks together use all of each side's slots, and no more"
     with Databases = FakeDatabases.with_keys(keys_up_to(60)) {

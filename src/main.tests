@@ -357,3 +357,25 @@ test "an address can ask for just the rows that a policy shows" with scenarios {
     source: "&options=-c%20row_security%3Don",
   )
 }
+
+test "columns may have the names that the queries use" with scenarios {
+  with_tables(() => {
+    execute("""
+      create table clash as select 1 as key, 2 as digest, 3 as version, 4 as count, 5 as low, 6 as high
+      """)
+    execute("create table clash_copy as table clash")
+    execute("update clash_copy set digest = 9, high = 8")
+    result = run_command("clash --key key --warehouse-table clash_copy {at_rest}")
+    expect result.exit_code == 1
+    expect result.stdout.ends_with("  1  altered  digest (off by +7), high (off by +2)\n")
+  })
+}
+
+test "a match whose report can't be printed doesn't exit with 0" with scenarios {
+  with_tables(() => {
+    process = start_command(compare, has_piped_output: true)
+    process.close_output()
+    expect process.wait_for_exit(10s) == 2
+    expect process.stderr().starts_with("rowdiff: the report is incomplete: ")
+  })
+}

@@ -17,6 +17,7 @@ with fake_net.Network = test_db.network(),
 fn after<T: Copy + Owned>(
   statements: [Sql],
   position: Str = "select 1",
+  version: Text? = none,
   question: fn(Server) -> T fails error.Error,
 ) -> (T, T) {
   test_db.connect(database => {
@@ -24,10 +25,9 @@ fn after<T: Copy + Owned>(
       for statement in statements { _ = db.execute(db.unchecked(statement)) }
     }
 
-    source =
-      read_definition(database, :source, Choice { table: "live", version: none, position }, 5s)
+    source = read_definition(database, :source, Choice { table: "live", version, position }, 5s)
     warehouse =
-      read_definition(database, :warehouse, Choice { table: "copied", version: none, position }, 5s)
+      read_definition(database, :warehouse, Choice { table: "copied", version, position }, 5s)
     both = Postgres.new(
       database.for_background(),
       database.for_background(),
@@ -90,7 +90,17 @@ test "a write changes a row's version, even if its values stay the same" {
   expect before.digest == later.digest and before.version != later.version
 }
 
-fn position_from(query: Str) -> Int? { after([], query, server => server.position()).0 }
+test "a column that's named as the version is used in place of Postgres's own" {
+  (unset, _) = after([], version: "c", question: server => server.stamps(every_key)[0])
+  (set, _) = after(
+    ["update live set c = '7'"],
+    version: "c",
+    question: server => server.stamps(every_key)[0],
+  )
+  expect unset.version == "" and set.version == "7"
+}
+
+fn position_from(query: Str) -> Int? { after([], query, question: server => server.position()).0 }
 
 test "a position is a number, a place in the log or a time" {
   expect position_from("select 7 -- a comment") == 7
