@@ -113,6 +113,8 @@ fn merge(source: [Stamp], warehouse: [Stamp]) -> List<(Side, Stamp)> {
 
   var stamps =
     source.map(stamp => (Side.source, stamp)) + warehouse.map(stamp => (Side.warehouse, stamp))
+
+  // Each side's rows can still be counted by their label, and sorting changes no count.
   proof labels_keep_copies(source, :source)
   proof labels_keep_copies(warehouse, :warehouse)
   stamps.sort_by(((_, stamp)) => (stamp.key, stamp.digest, stamp.version[..]))

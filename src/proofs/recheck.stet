@@ -42,5 +42,4 @@ proof fn own_rows_are_enough(
   }
 
   sightings.digests_show_agreement(source, warehouse, all_source, all_warehouse, first.key)
-  sightings.same_digests_have_same_counts(warehouse, first.source)
 }

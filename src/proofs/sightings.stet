@@ -57,7 +57,7 @@ pub proof fn digests_show_agreement(
   require are_rows_of(a, listing_a, key), are_rows_of(b, listing_b, key)
   claim have_same_digests(a, b) == agree_on(listing_a, listing_b, key)
 
-  same_digests_have_same_counts(a, b)
+  same_digests_have_same_counts(a, b)  // There's a lemma for each direction.
   same_counts_have_same_digests(a, b)
 }
 
@@ -65,7 +65,7 @@ spec fn have_same_counts(a: [Stamp], b: [Stamp]) -> Bool {
   every digest: Int { with_digest(a, digest) == with_digest(b, digest) }
 }
 
-pub proof fn same_digests_have_same_counts(a: [Stamp], b: [Stamp]) {
+proof fn same_digests_have_same_counts(a: [Stamp], b: [Stamp]) {
   claim if have_same_digests(a, b) { have_same_counts(a, b) }
 
   if a.size > 0 and b.size > 0 {
@@ -73,25 +73,18 @@ pub proof fn same_digests_have_same_counts(a: [Stamp], b: [Stamp]) {
   }
 }
 
-// Each list's last digest is its largest and is in the other, so those two are equal.
 proof fn same_counts_have_same_digests(a: [Stamp], b: [Stamp]) {
   require is_in_order(a), is_in_order(b)
   claim if have_same_counts(a, b) { have_same_digests(a, b) }
 
   if have_same_counts(a, b) {
-    if a.size > 0 {
-      prove with_digest(a, a[a.size - 1].digest) > 0
-      prove with_digest(b, a[a.size - 1].digest) > 0
-    }
+    if a.size > 0 { prove with_digest(a, a[a.size - 1].digest) > 0 }
 
-    if b.size > 0 {
-      prove with_digest(b, b[b.size - 1].digest) > 0
-      prove with_digest(a, b[b.size - 1].digest) > 0
-    }
+    if b.size > 0 { prove with_digest(b, b[b.size - 1].digest) > 0 }
 
     if a.size > 0 and b.size > 0 {
+      // Each list's last digest is its largest and is in the other, so those two are equal.
       prove a[a.size - 1].digest == b[b.size - 1].digest
-      prove have_same_counts(a[..a.size - 1], b[..b.size - 1])
       same_counts_have_same_digests(a[..a.size - 1], b[..b.size - 1])
     }
   }
