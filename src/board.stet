@@ -90,9 +90,15 @@ spec fn settles(step: Step, range: Range, key: Int, verdict: Verdict) -> Bool {
   }
 }
 
-pub fn State.new(patience: Patience) -> State { State { patience } }
+pub fn State.new(patience: Patience) -> State {
+  claim result.found.stretches.is_empty()
+
+  State { patience }
+}
 
 fn State.offer(edit self, pieces: List<Range>) {
+  claim @found == old @found
+
   if @found.stop is none { @pending.append(pieces.reversed()) }
   changed.wake_all()
 }
@@ -111,6 +117,8 @@ fn State.has_range_or_none_to_come(self) -> Bool {
 }
 
 fn State.take_range(edit self) -> Range? {
+  claim @found == old @found
+
   range = try @pending.pop()
   @in_progress += 1
   range
@@ -167,11 +175,15 @@ fn State.has_suspects_or_none_to_come(self) -> Bool {
 }
 
 fn State.take_suspects(edit self) -> List<Suspect> {
+  claim @found == old @found and result == old @suspects and @suspects.is_empty()
+
   changed.wake_all()
   replace(edit @suspects, [])
 }
 
 fn State.count_recheck(edit self, was_answered: Bool) {
+  claim @found.stretches == (old @found).stretches
+
   @failed_rechecks = if was_answered { 0 } else { @failed_rechecks + 1 }
   if @has_given_up_rechecking() { @stop_searching(:unanswered) }
 }
