@@ -7,7 +7,8 @@ suspect until the warehouse has caught up and it has been looked at again.
 
 ## Running it
 Build it with `stet release`, which writes out/main and the files to keep beside it.
-It needs only the right to read.
+It needs only the right to read, but to read every row: a table that row-level security filters for
+its role is refused.
 
     export SOURCE_URL=postgres://analyst:secret@live.example/shop
     export WAREHOUSE_URL=postgres://analyst:secret@warehouse.example/shop
@@ -54,23 +55,41 @@ and 13 MB. With a million wrong they took under a minute and 560 MB, since wrong
 the report. If most of a huge table may be wrong, pass `--max-wrong`.
 
 ## What's proved
-- The report's ranges cover every 64-bit key exactly once. Putting them in order neither invents nor
-  loses a verdict, and a split leaves no gap or overlap. That no key was given two verdicts is
-  checked on every run.
-- The search calls keys matching only if both sides answered for their range, with equal counts and
-  checksums or with listings. A range whose checksum or listing timed out or failed is split or left
-  unexamined. Finding the rows that differ in two listings is only tested.
-- Suspects are released for a recheck only after the warehouse has reported a position at or past
-  one that the source gave after they were found. A row is then ruled wrong only if it still
-  differs, and has the same version in the source. By that ruling, a warehouse that replays a unique
-  key's changes faithfully is never blamed, however late it is.
-- The conclusion is that every row matches only if every range does and no row lacks a key.
+The proofs begin at the databases' answers and end at the exit code. They say nothing about the SQL
+or the printed report, nor that a run ever reaches a verdict.
+- **Coverage.** The report's ranges cover every 64-bit key exactly once. Putting them in order
+  neither invents nor loses a verdict, and a split leaves no gap or overlap.
+- **The search** calls a range matching only if both sides answered for it with equal counts and
+  checksums. If both listed it, the suspects are exactly the keys whose rows' hashes differ, in any
+  order and counting repeats, and the other keys match. A range whose checksum or listing timed out
+  or failed is split or left unexamined.
+- **The wait.** Suspects are released for a recheck only after the warehouse has reported a position
+  at or past one that the source gave after they were found. The positions are taken on trust.
+- **The recheck** rules a row wrong only if it still differs, and has the same version in the
+  source. It clears one only if the warehouse has what the source has, or had at the look before. By
+  that ruling, a warehouse that replays a unique key's changes faithfully is never blamed, however
+  late it is. That the real looks fall as that proof assumes, on either side of the wait, is tested.
+- **Verdicts keep their keys.** A key is matching only if the search of its range or its own recheck
+  said so, and differing only if its own recheck did. The differing keys are exactly those of the
+  wrong rows. Whether a row is called missing, extra or altered is only tested.
+- **The exit code** of a comparison is 0 only if every range matches, and both sides counted no row
+  that lacks a key.
+- **Load and writes.** Every query after the start is sent while holding a slot, and the databases
+  are reached only by the SQL library's calls for reading. How many slots a side has, and that
+  Postgres refuses a write in such a call, are only tested.
+
+## What's checked on every run
+- That no key was given two verdicts. If one was, the program stops without a report.
 
 ## What's only tested
-- The SQL, against a real Postgres, and the patterns and the printed reports.
-- That the tasks hand ranges and suspects to each other correctly, so that no good row is blamed and
-  no wrong row is hidden. That's tried with a live copier, lost and slow queries, and interruptions.
-- The limits on load, and that a query that timed out is stopped at the server.
+- That every range and suspect gets its turn, so that a whole comparison agrees with a plain one of
+  every key. That's also tried with a live copier, lost and slow queries, and interruptions.
+- The way from each option and address to the side that it's for.
+- The limits on load, the pauses, and that a query that timed out is stopped at the server.
+- The SQL, against a real Postgres: that a position query can't write, that row-level security hides
+  nothing, and that a value's text doesn't depend on a server's defaults. One database plays both
+  sides in every test, so two servers, TLS and connection poolers haven't been tried.
+- The patterns and the printed reports.
 
 A checksum is a sum of 64-bit hashes, so there's a chance of about 1 in 2^64 that a range with wrong
 rows matches. It's no defense against someone who picks the values on purpose.
