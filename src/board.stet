@@ -49,6 +49,11 @@ pub data Found {
 }
 
 fn Found.mark(edit self, range: Range, verdict: Verdict) {
+  claim every key: Int, other: Verdict {
+    says(@stretches, key, other)
+      == (says(old @stretches, key, other) or (range.has(key) and other == verdict))
+  }
+
   @stretches.push(Stretch { range, verdict })
 }
 
