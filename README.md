@@ -50,7 +50,7 @@ or `timestamptz`, of the same kind on both sides, and is taken on trust:
 most 30 s. `--source-queries`, `--warehouse-queries`, `--source-pause`, `--warehouse-pause` and
 `--timeout` change that, and `--help` lists the rest. The key needs an index on both sides.
 
-**Size.** On four cores shared with the database, ten million rows with three wrong took under 20 s
+**Size.** On four cores shared with the database, ten million rows with three wrong took about 20 s
 and 13 MB. With a million wrong they took under a minute and 560 MB, since wrong rows are kept for
 the report. If most of a huge table may be wrong, pass `--max-wrong`.
 
