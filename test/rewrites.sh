@@ -1,37 +1,58 @@
 #!/bin/sh
-# The warehouse is reloaded again and again, in transactions that each leave a faithful copy. No row
-# may be blamed, though the database's default isolation level is repeatable read.
+# One side's table is rewritten again and again, in transactions that each leave its rows as they
+# were. However that's done, and whatever the database's default isolation level is, no row may be
+# blamed.
 set -eu
 
-sql() { psql "$DATABASE_URL" -qAt -v ON_ERROR_STOP=1 "$@"; }
+sql() {
+  PGOPTIONS='-c default_transaction_isolation=read\ committed' \
+    psql "$DATABASE_URL" -qAt -v ON_ERROR_STOP=1 "$@"
+}
 
 sql <<'SQL'
-create table orders as select id, 'customer ' || id as customer from generate_series(1, 100) id;
-create table copied as table orders;
+create table steady as select id, 'customer ' || id as customer from generate_series(1, 100) id;
+create table reloaded as table steady;
+create table retyped as table steady;
+create materialized view refreshed as table steady;
 create table progress as select false as is_done;
 
-create procedure keep_reloading() language plpgsql as $$
+-- The table is locked nearly all of the time, so a query almost always waits for a rewrite.
+create procedure keep_running(rewrite text) language plpgsql as $$
 begin
-  for step in 1..3000 loop
+  for step in 1..6000 loop
     exit when (select is_done from progress);
-    truncate copied;
-    insert into copied table orders;
+    execute rewrite;
     perform pg_sleep(0.02);
     commit;
   end loop;
 end $$;
-
-alter role current_user in database :"DBNAME" set default_transaction_isolation = 'repeatable read';
 SQL
 
 trap 'sql -c "update progress set is_done = true"; wait' EXIT
-sql -c 'call keep_reloading()' &
+for rewrite in \
+  'truncate reloaded; insert into reloaded table steady' \
+  'alter table retyped alter customer type text using lower(customer)' \
+  'refresh materialized view refreshed'; do
+  sql -c "call keep_running('$rewrite')" &
+done
 
 export SOURCE_URL="$DATABASE_URL" WAREHOUSE_URL="$DATABASE_URL"
-for _ in 1 2 3 4 5; do
+
+# Takes the source's table and the warehouse's.
+check() {
   code=0
-  "$PROGRAM" orders --warehouse-table copied \
+  "$PROGRAM" "$1" --warehouse-table "$2" \
     --source-position 'select 1' --warehouse-position 'select 1' > report || code=$?
-  head -1 report
-  test "$code" != 1
+  echo "$level, $1 and $2: $(head -1 report)"
+  if [ "$level" = 'read committed' ]; then test "$code" = 0; else test "$code" != 1; fi
+}
+
+for level in 'read committed' 'repeatable read' serializable; do
+  sql <<SQL
+alter role current_user in database :"DBNAME" set default_transaction_isolation = '$level';
+SQL
+  for table in reloaded retyped refreshed; do
+    check steady "$table"
+    check "$table" steady
+  done
 done
