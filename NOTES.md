@@ -12,6 +12,11 @@
 - **Do rows that row-level security hides from our role count?** We take it that they do, so such a
   table is refused, and a view of one is unexamined. That stops a role whose policy shows it every
   row too. With `options=-c%20row_security%3Don` in its address, a side is just the rows it shows.
+- **May a server be refused for its default isolation level?** At repeatable read or serializable,
+  a table looks empty to a query that waited for its reload, so good rows would be blamed. The SQL
+  library can't choose a read's level, so we refuse, and say how to change the role's default. The
+  alternative is a transaction around each query, which costs round trips and the claim that only
+  the library's calls for reading are used.
 
 ## Rules that must always hold
 1. Every key is in exactly one range of the report: matching, differing or unexamined.

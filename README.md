@@ -8,7 +8,7 @@ suspect until the warehouse has caught up and it has been looked at again.
 ## Running it
 Build it with `stet release`, which writes out/main and the files to keep beside it.
 It needs only the right to read, but to read every row: a table that row-level security filters for
-its role is refused.
+its role is refused. So is a role whose default isolation level is above read committed.
 
     export SOURCE_URL=postgres://analyst:secret@live.example/shop
     export WAREHOUSE_URL=postgres://analyst:secret@warehouse.example/shop
@@ -87,8 +87,9 @@ or the printed report, nor that a run ever reaches a verdict.
 - The way from each option and address to the side that it's for.
 - The limits on load, the pauses, and that a query that timed out is stopped at the server.
 - The SQL, against a real Postgres: that a position query can't write, that row-level security hides
-  nothing, and that a value's text doesn't depend on a server's defaults. One database plays both
-  sides in every test, so two servers, TLS and connection poolers haven't been tried.
+  nothing, that a table isn't blamed for being rewritten, and that a value's text doesn't depend on
+  a server's defaults. One database plays both sides in every test, so two servers, TLS and
+  connection poolers haven't been tried.
 - The patterns and the printed reports.
 
 A checksum is a sum of 64-bit hashes, so there's a chance of about 1 in 2^64 that a range with wrong

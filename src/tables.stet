@@ -53,6 +53,15 @@ pub fn read_definition(side: Side, choice: Choice) -> Definition {
     }
   }
 
+  // At a higher level a query takes its snapshot before it waits for a lock, and then sees no rows
+  // in a table that was reloaded meanwhile. The SQL library doesn't let a read choose its level.
+  isolation = setting("transaction_isolation")
+  if isolation is "repeatable read" | "serializable" {
+    fail Unsuitable {
+      message: "the {side}'s queries run at {isolation}, where a table that's being reloaded looks empty, so run this there: alter role current_user set default_transaction_isolation = 'read committed'",
+    }
+  }
+
   attributes = db.all<Attribute>(db.unchecked("""
     select attname::text as name, quote_ident(attname) as quoted,
       coalesce(nullif(typbasetype, 0), atttypid)::regtype::text as type_name
@@ -63,9 +72,12 @@ pub fn read_definition(side: Side, choice: Choice) -> Definition {
 
   position_type =
     row.required(db.one<Text>(db.unchecked("select pg_typeof({position_query(choice)})::text")))
-  interval_style =
-    row.required(db.one<Text>(db.unchecked("select current_setting('IntervalStyle')")))
+  interval_style = setting("IntervalStyle")
   Definition { side, choice, relation, attributes, position_type, interval_style }
+}
+
+fn setting(name: Str) -> Text {
+  row.required(db.one<Text>(db.unchecked("select current_setting({name})")))
 }
 
 // Every column of the source is compared, unless it's ignored. The warehouse may have others.

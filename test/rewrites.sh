@@ -1,7 +1,7 @@
 #!/bin/sh
 # One side's table is rewritten again and again, in transactions that each leave its rows as they
 # were. However that's done, and whatever the database's default isolation level is, no row may be
-# blamed.
+# blamed. A level at which one could be is refused.
 set -eu
 
 sql() {
@@ -42,9 +42,14 @@ export SOURCE_URL="$DATABASE_URL" WAREHOUSE_URL="$DATABASE_URL"
 check() {
   code=0
   "$PROGRAM" "$1" --warehouse-table "$2" \
-    --source-position 'select 1' --warehouse-position 'select 1' > report || code=$?
-  echo "$level, $1 and $2: $(head -1 report)"
-  if [ "$level" = 'read committed' ]; then test "$code" = 0; else test "$code" != 1; fi
+    --source-position 'select 1' --warehouse-position 'select 1' > output 2>&1 || code=$?
+  echo "$level, $1 and $2: $(head -1 output)"
+  if [ "$level" = 'read committed' ]; then
+    test "$code" = 0
+  else
+    test "$code" = 2
+    grep -q "^rowdiff: the source's queries run at $level," output
+  fi
 }
 
 for level in 'read committed' 'repeatable read' serializable; do
