@@ -49,6 +49,23 @@ test "a faithful copy matches" with scenarios {
   with_tables(() => { expect run_command(compare) == all_match })
 }
 
+test "a faithful copy in wider types matches" with scenarios {
+  with_tables(() => {
+    execute("create domain amount as numeric(8, 2)")
+    execute("create domain price as amount")
+    execute("""
+      create table narrow as select 1 as id, date '2027-01-09' as day, 0.1::real as ratio,
+        0.00001::float8 as rate, 1.5::price as price, array[1.5]::numeric(8, 2)[] as fees
+      """)
+    execute("""
+      create table wide (id bigint, day timestamp, ratio float8, rate numeric,
+        price numeric(12, 4), fees numeric(12, 4)[])
+      """)
+    execute("insert into wide table narrow")
+    expect run_command("narrow --warehouse-table wide {at_rest}") == all_match
+  })
+}
+
 test "wrong rows are reported, with their patterns" with scenarios {
   with_tables(() => {
     execute("delete from copied where id = 7")
