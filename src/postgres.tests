@@ -44,6 +44,95 @@ fn agree_after(statements: [Sql]) -> Bool {
 
 test "equal values have the same checksum, though their types differ" { expect agree_after([]) }
 
+// Postgres can copy each of `values` from the one type to the other. No two of them are equal.
+data Widening { from: Sql, to: Sql, values: List<Text> }
+
+const integers: List<Text> = ["0", "-7", "1000000", "1000001"]
+const decimals: List<Text> = ["0", "1.5", "-1.5", "15", "0.01", "1000000"]
+
+const floats: List<Text> =
+  decimals + ["0.1", "0.00001", "1e15", "3e38", "1e-45", "NaN", "-Infinity"]
+
+const days: List<Text> = ["2027-01-09", "2027-01-10", "0044-03-15 BC", "infinity"]
+const times: List<Text> = days + ["2027-01-09 06:30", "2027-01-09 06:30:00.000001"]
+const texts: List<Text> = ["", "a", "A", "a ", "NULL", "a,b"]
+
+const widenings: List<Widening> = [
+  Widening { from: "integer", to: "bigint", values: integers },
+  Widening { from: "integer", to: "numeric(12, 2)", values: integers },
+  Widening { from: "integer", to: "real", values: integers },
+  Widening { from: "bigint", to: "float8", values: integers + ["1000000000000000"] },
+  Widening { from: "numeric(9, 2)", to: "numeric(12, 4)", values: decimals },
+  Widening { from: "numeric(9, 2)", to: "float8", values: decimals },
+  Widening { from: "money", to: "numeric(12, 4)", values: decimals },
+  Widening { from: "real", to: "float8", values: floats },
+  Widening { from: "float8", to: "float8", values: floats + ["0.10000000149011612"] },
+  Widening { from: "float8", to: "numeric", values: floats + ["1e300", "1e-300"] },
+  Widening { from: "date", to: "timestamp", values: days },
+  Widening { from: "date", to: "timestamptz", values: days },
+  Widening { from: "timestamptz", to: "timestamp", values: times },
+  Widening { from: "varchar(9)", to: "text", values: texts },
+  Widening { from: "json", to: "jsonb", values: ["[1,2]", "[2,1]", "1", "null"] },
+]
+
+// Makes a table that holds `value` as a `type`, and also inside each kind of domain and array. It
+// has a row for each pair of the values, `a` and `b`, whose key is made of their two positions.
+fn table_of_pairs(name: Sql, type: Sql, value: Sql, values: [Text]) -> List<Sql> {
+  [
+    "drop table {name}",
+    "create domain {name}_inner as {type}",
+    "create domain {name}_outer as {name}_inner",
+    "create domain {name}_list as {name}_outer[]",
+    """
+      create table {name} as
+      select id, item, item::{name}_inner as once, item::{name}_outer as twice,
+        array[[item, null]] as grid, array[item]::{name}_list as list
+      from (select a_at * 100 + b_at as id, {value}::{type} as item
+        from unnest({values}::text[] || null::text) with ordinality a (a, a_at),
+          unnest({values}::text[] || null::text) with ordinality b (b, b_at)) pairs
+      """,
+  ]
+}
+
+test "values in different types are the same just when they're equal" {
+  widening = each(widenings)
+  (narrow, wide): (Sql, Sql) = each(("live", "copied"), ("copied", "live"))
+  statements = table_of_pairs(narrow, widening.from, "a", widening.values)
+    + table_of_pairs(wide, widening.to, "b::{widening.from}", widening.values)
+  (source, warehouse) = after(statements, question: server => {
+    keys = server.stamps(every_key).map(stamp => stamp.key)
+    server.rows(keys).sorted_by(each => each.stamp.key)
+  })
+
+  expect source.size >= 25 and source.size == warehouse.size
+  for at, original in source {
+    copied = warehouse[at]
+    is_equal = original.stamp.key / 100 == original.stamp.key % 100
+    expect (original.stamp.digest == copied.stamp.digest) == is_equal
+    for column, value in original.values { expect (value == copied.values[column]) == is_equal }
+  }
+}
+
+fn agree_with_column(original: Sql, copied: Sql) -> Bool {
+  agree_after([
+    "drop table live, copied",
+    "create table live as select 1 as id, {original} as value",
+    "create table copied as select 1 as id, {copied} as value",
+  ])
+}
+
+test agree_with_column {
+  "0.1::real", "0.1::float8"                             => true
+  "0.1::real", "0.100000001::float8"                     => false
+  "'Infinity'::real", "1e300::float8"                    => false
+  "0::real", "1e-300::float8"                            => false
+  "9007199254740993", "9007199254740992::float8"         => false
+  "date '2027-01-09'", "timestamp '2027-01-09 00:00:01'" => false
+  "array[1.5, 2]", "array[2, 1.5]"                       => false
+  "array[1.5, 2]", "array[[1.5], [2]]"                   => false
+  "array[]::numeric[]", "null::numeric[]"                => false
+}
+
 test "an empty text isn't a null" { expect not agree_after(["update copied set c = ''"]) }
 
 test "text that moves to the next column changes the checksum" {
