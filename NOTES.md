@@ -32,8 +32,11 @@
 - A verdict is as of the moment that its range was read. The table as a whole has no one snapshot.
 - A differing range holds only wrong rows' keys. Neighboring ranges with one verdict are joined.
 - Every source column is compared unless `--ignore` names it, and the warehouse may have more.
-- Values are compared as text. Trailing zeros in a numeric don't count, a `timestamp` is taken to be
-  in UTC, and `json` is compared by its content if the other side has `jsonb`.
+- Numbers are compared by value, whatever their types, and a float is the decimal that it prints as.
+  A `real` also equals the `double precision` that it widens to. A `date` is its midnight, and a
+  `timestamp` is in UTC. `json` is read as `jsonb` if the other side has that. All of this holds in
+  domains and arrays too. All else is compared as text, so 1.0 isn't 1 inside `jsonb`, and -0 isn't
+  0 between floats of one type.
 - A server's own defaults for how to write dates, intervals, floats and bytes don't count. If an
   address sets `IntervalStyle`, and the two sides then have different ones, they're refused.
 - A key with more rows in the warehouse than in the source is extra, and with fewer is missing.

@@ -62,12 +62,20 @@ pub fn read_definition(side: Side, choice: Choice) -> Definition {
     }
   }
 
+  // A domain goes by the name of the type that it's made from, however deep, and even in an array.
   attributes = db.all<Attribute>(db.unchecked("""
-    select attname::text as name, quote_ident(attname) as quoted,
-      coalesce(nullif(typbasetype, 0), atttypid)::regtype::text as type_name
-    from pg_attribute join pg_type on pg_type.oid = atttypid
-    where attrelid = to_regclass({choice.table}) and attnum > 0 and not attisdropped
-    order by attnum
+    with recursive unwrapped (position, name, type_id, brackets, depth) as (
+      select attnum, attname::text, atttypid, '', 0 from pg_attribute
+      where attrelid = to_regclass({choice.table}) and attnum > 0 and not attisdropped
+      union all
+      select position, name, coalesce(nullif(typbasetype, 0), typelem),
+        brackets || case when typtype = 'd' then '' else '[]' end, depth + 1
+      from unwrapped join pg_type on oid = type_id
+      where (typtype = 'd' or (typcategory = 'A' and typelem <> 0))
+    )
+    select distinct on (position) name, quote_ident(name) as quoted,
+      type_id::regtype::text || brackets as type_name
+    from unwrapped order by position, depth desc
     """))
 
   position_type =
@@ -100,8 +108,8 @@ pub fn match_up(source: Definition, warehouse: Definition, key: Str, ignored: [T
   for original in source.attributes {
     if original.name == key or ignored.has(original.name) { continue }
     copied = warehouse.attribute(original.name)
-    tables.source.values.push(as_text(original, copied.type_name))
-    tables.warehouse.values.push(as_text(copied, original.type_name))
+    tables.source.values.push(original.text_beside(copied))
+    tables.warehouse.values.push(copied.text_beside(original))
     tables.columns.push(Column { name: original.name, kind: column_kind(original.type_name) })
   }
 
@@ -179,15 +187,49 @@ fn position_query(choice: Choice) -> Sql {
 
 fn is_integer(type_name: Str) -> Bool { type_name is "smallint" | "integer" | "bigint" }
 
+fn Attribute.text_beside(self, other: Attribute) -> Sql {
+  as_text(sql_name(@quoted), @type_name, other.type_name)
+}
+
 // Warehouses often use wider types, so equal values are made to have the same text.
-fn as_text(attribute: Attribute, other_type: Str) -> Sql {
-  column = sql_name(attribute.quoted)
-  match attribute.type_name {
-    "numeric" | "money" => "trim_scale({column}::numeric)::text"
-    "timestamp with time zone" => "({column} at time zone 'UTC')::text"
-    "json" if other_type == "jsonb" => "{column}::jsonb::text"
-    else => "{column}::text"
+fn as_text(value: Sql, own_type: Str, other_type: Str) -> Sql {
+  if own_type.strip_suffix("[]") is some(own_item)
+      and other_type.strip_suffix("[]") is some(other_item)
+      and may_be_written_differently(own_item, other_item) {
+    items: Sql = "array(select {as_text("item", own_item, other_item)} from unnest({value}) item)"
+    return "case when {value} is not null then concat(array_dims({value}), {items}) end"
   }
+
+  is_other_number = other_type != own_type and column_kind(other_type) is :number
+  match own_type {
+    "numeric" | "money" => "trim_scale({value}::numeric)::text"
+    "double precision" if other_type == "real" => without_exponent(as_real_if_exact(value))
+    "real" | "double precision" if is_other_number => without_exponent("{value}::text")
+    "date" if other_type != own_type and column_kind(other_type) is :time =>
+      "{value}::timestamp::text"
+    "timestamp with time zone" => "({value} at time zone 'UTC')::text"
+    "json" if other_type == "jsonb" => "{value}::jsonb::text"
+    else => "{value}::text"
+  }
+}
+
+// An array is slow to take apart, so that's done only for items of these types. It gives the same
+// answer on both sides.
+fn may_be_written_differently(a: Str, b: Str) -> Bool {
+  if a == b { return a is "numeric" | "money" }
+  if a is "json" | "jsonb" { return b is "json" | "jsonb" }
+  column_kind(a) == column_kind(b) and column_kind(a) is not :other
+}
+
+fn without_exponent(float_text: Sql) -> Sql { "({float_text})::numeric::text" }
+
+// A copier widens the real 0.1 to 0.1 or to 0.10000000149011612, and both are faithful. The first
+// test keeps the cast from failing.
+fn as_real_if_exact(double: Sql) -> Sql {
+  """
+    case when abs({double}) not between 1.4e-45 and 3.4028235e38 then {double}::text
+      when {double} = {double}::real then {double}::real::text else {double}::text end
+    """
 }
 
 fn column_kind(type_name: Str) -> ColumnKind {
