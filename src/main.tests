@@ -336,6 +336,17 @@ test "sides that write intervals differently are refused" with scenarios {
   )
 }
 
+test "a side that quotes every name has its types recognized" with scenarios {
+  with_tables(
+    () => {
+      execute("alter table orders add fee money default 1.5")
+      execute("alter table copied add fee money default 1.5")
+      expect run_command(compare) == all_match
+    },
+    warehouse: "&options=-c%20quote_all_identifiers%3Don",
+  )
+}
+
 // Key 7 is missing from the copy, but the policy keeps it from our sight on both sides.
 fn hide_a_wrong_row(table: Sql) {
   execute("delete from copied where id = 7")
