@@ -74,15 +74,19 @@ pub fn read_definition(side: Side, choice: Choice) -> Definition {
       where (typtype = 'd' or (typcategory = 'A' and typelem <> 0))
     )
     select distinct on (position) name, quote_ident(name) as quoted,
-      type_id::regtype::text || brackets as type_name
+      {type_name("type_id")} || brackets as type_name
     from unwrapped order by position, depth desc
     """))
 
-  position_type =
-    row.required(db.one<Text>(db.unchecked("select pg_typeof({position_query(choice)})::text")))
+  position_type = row.required(
+    db.one<Text>(db.unchecked("select {type_name("pg_typeof({position_query(choice)})")}"))
+  )
   interval_style = setting("IntervalStyle")
   Definition { side, choice, relation, attributes, position_type, interval_style }
 }
+
+// With quote_all_identifiers on, the server puts even a name like date in quotes.
+fn type_name(type_id: Sql) -> Sql { "btrim({type_id}::regtype::text, '\"')" }
 
 fn setting(name: Str) -> Text {
   row.required(db.one<Text>(db.unchecked("select current_setting({name})")))
