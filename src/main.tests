@@ -101,6 +101,21 @@ test "wrong rows are reported, with their patterns" with scenarios {
   })
 }
 
+test "where a key is repeated, only the altered row's columns are named" with scenarios {
+  with_tables(() => {
+    execute("""
+      create table lines as select id, item, count
+      from generate_series(1, 6) id, (values ('p', 1), ('q', 50)) line (item, count)
+      """)
+    execute("create table lines_copy as table lines")
+    execute("update lines_copy set count = 51 where item = 'q'")
+    result = run_command("lines --warehouse-table lines_copy {at_rest}")
+    expect result.stdout.contains(
+      "Altered columns:\n  count  6 rows  keys 1 to 6  off by +1 (6)\n\nWrong rows:"
+    )
+  })
+}
+
 test "a change that hasn't arrived in time is unexamined, and not wrong" with scenarios {
   with_tables(() => {
     leave_a_change_on_its_way()
