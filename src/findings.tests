@@ -19,6 +19,29 @@ test "a row is missing, extra or altered by how many each side has" {
   expect altered(1, "ANN", "5").alterations == [Alteration { column: 0, change: :letter_case }]
 }
 
+// Each line of an order has a name and a price of its own, and the order of their digests is drawn.
+type Copies = Int where 1 <= it <= 3
+data Line { copies: Copies, altered_copies: u8, digest: u8, altered_digest: u8 }
+type Lines = List<Line> where 1 <= it.size <= 5
+
+test "whatever rows share a key, the change that's described is one that happened" (lines: Lines) {
+  var source = List<Row>(), warehouse = List<Row>()
+  for at, line in lines {
+    original = row(Int(line.digest) * 10 + at, "item {at}", "{at * 100}")
+    damaged = row(Int(line.altered_digest) * 10 + at + 5, "item {at}", "{at * 100 + 7}")
+    for number in 0..line.copies {
+      source.push(original)
+      warehouse.push(if number < line.altered_copies % 4 { damaged } else { original })
+    }
+  }
+
+  source.sort_by(each => each.stamp.digest)
+  warehouse.sort_by(each => each.stamp.digest)
+  if source == warehouse { return }
+  expect WrongRow.of(columns, 1, source, warehouse).alterations
+    == [Alteration { column: 1, change: :offset("+7") }]
+}
+
 test "patterns are counted by column, and by the columns that changed together" {
   rows = [
     altered(10, "Ann", "7"),
