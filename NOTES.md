@@ -40,6 +40,8 @@
 - A server's own defaults for how to write dates, intervals, floats and bytes don't count. If an
   address sets `IntervalStyle`, and the two sides then have different ones, they're refused.
 - A key with more rows in the warehouse than in the source is extra, and with fewer is missing.
+  If it's repeated equally often, its altered columns are those of one row that has no copy, beside
+  the stray row in the warehouse that's most like it.
 - Rows with a null key are counted, but not compared, and make the comparison incomplete.
 - A suspect is cleared if the two sides agree, or if the warehouse now has what the source had at
   the look before. One that changes before each of `--max-rechecks` rechecks is unexamined.

@@ -25,24 +25,39 @@ pub fn WrongRow.problem(self) -> Problem {
   }
 }
 
-// The rows have this key, and are in order of digest. Their values aren't kept.
+// The rows have this key. Their values aren't kept.
 pub fn WrongRow.of(columns: [Column], key: Int, source: [Row], warehouse: [Row]) -> WrongRow {
   var wrong = WrongRow { key, in_source: source.size, in_warehouse: warehouse.size }
   if source.size != warehouse.size { return wrong }
 
-  for at, original in source {
-    copied = warehouse[at]
-    if original.stamp.digest == copied.stamp.digest { continue }
-    for index, column in columns {
-      change =
-        changes.between(column.kind, original.values[index], copied.values[index]) else continue
-      wrong.alterations.push(Alteration { column: index, change })
-    }
+  // If the key is repeated, one row that has no copy is set beside the stray that's most like it.
+  original = left_over(source, warehouse).first() else panic("a wrong key's rows differ")
+  candidates = left_over(warehouse, source).map(copied => alterations(columns, original, copied))
+  wrong.alterations = candidates.min_by(found => found.size) else panic("both sides have as many")
+  wrong
+}
 
-    break
+// What's left of `rows` when each of `others` has taken away one that's the same.
+fn left_over(rows: [Row], others: [Row]) -> List<Row> {
+  var unpaired = Map<Int, Int>(), left = List<Row>()
+  for other in others { unpaired.increment(other.stamp.digest) }
+  for row in rows {
+    edit count = unpaired.get_or_insert(row.stamp.digest, 0)
+    if count > 0 { count -= 1 } else { left.push(row) }
   }
 
-  wrong
+  left
+}
+
+fn alterations(columns: [Column], original: Row, copied: Row) -> List<Alteration> {
+  var found = List<Alteration>()
+  for index, column in columns {
+    change =
+      changes.between(column.kind, original.values[index], copied.values[index]) else continue
+    found.push(Alteration { column: index, change })
+  }
+
+  found
 }
 
 // The rows in which one column was altered, or one set of columns and no others.
