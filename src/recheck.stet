@@ -105,12 +105,21 @@ spec fn is_fair(outcome: Outcome, first: Sighting, source: [Stamp], warehouse: [
   match outcome {
     :cleared =>
       agree_on(source, warehouse, first.key) or are_rows_of(first.source, warehouse, first.key)
-    :wrong(_, _) =>
-      not agree_on(source, warehouse, first.key) and are_rows_of(first.source, source, first.key)
+    :wrong(_, _) => not agree_on(source, warehouse, first.key)
+      and are_rows_of(first.source, source, first.key)
+      and is_untouched(first, source, warehouse)
     :changed(second) => second.key == first.key
       and are_rows_of(second.source, source, first.key)
       and are_rows_of(second.warehouse, warehouse, first.key)
   }
+}
+
+// The source still has the very versions that it had at the first look. If it had none, and so may
+// have inserted and deleted a row unseen, the warehouse has no version that it didn't have then.
+spec fn is_untouched(first: Sighting, source: [Stamp], warehouse: [Stamp]) -> Bool {
+  first.source.all(stamp => source.has(stamp))
+    and (first.source.size > 0
+      or warehouse.all(stamp => stamp.key != first.key or first.warehouse.has(stamp)))
 }
 
 fn outcomes_of(suspects: [Suspect], source: [Row], warehouse: [Row]) -> List<Outcome> {
@@ -138,6 +147,10 @@ fn outcomes_of(suspects: [Suspect], source: [Row], warehouse: [Row]) -> List<Out
 fn rows_of(key: Int, by_key: Map<Int, List<Row>>) -> List<Row> {
   claim every all: List<Row> {
     if is_grouped(by_key, all) { are_rows_of(stamps_of(result), stamps_of(all), key) }
+  }
+
+  claim every all: List<Row> {
+    if is_grouped(by_key, all) { are_stamps_of(stamps_of(result), stamps_of(all), key) }
   }
 
   rows = by_key.get(key) else return []

@@ -11,6 +11,12 @@ spec fn is_grouped(by_key: Map<Int, List<Row>>, rows: [Row]) -> Bool {
   }
 }
 
+// `rows` are the listing's stamps for this key, with their versions.
+spec fn are_stamps_of(rows: [Stamp], listing: [Stamp], key: Int) -> Bool {
+  rows.all(stamp => listing.has(stamp))
+    and listing.all(stamp => stamp.key != key or rows.has(stamp))
+}
+
 // Like `is_fair`, where `source` and `warehouse` are just this key's rows.
 spec fn follows_from(
   outcome: Outcome,
@@ -20,7 +26,9 @@ spec fn follows_from(
 ) -> Bool {
   match outcome {
     :cleared => have_same_digests(source, warehouse) or have_same_digests(warehouse, first.source)
-    :wrong(_, _) => not have_same_digests(source, warehouse) and first.source == source
+    :wrong(_, _) => not have_same_digests(source, warehouse)
+      and first.source == source
+      and (source.size > 0 or first.warehouse == warehouse)
     :changed(second) =>
       second.key == first.key and second.source == source and second.warehouse == warehouse
   }
@@ -35,6 +43,8 @@ proof fn own_rows_are_enough(
 ) {
   require are_rows_of(source, all_source, first.key),
     are_rows_of(warehouse, all_warehouse, first.key)
+  require are_stamps_of(source, all_source, first.key),
+    are_stamps_of(warehouse, all_warehouse, first.key)
   claim every outcome: Outcome {
     if follows_from(outcome, first, source, warehouse) {
       is_fair(outcome, first, all_source, all_warehouse)
