@@ -71,6 +71,17 @@ pub fn run(plan: Plan) -> Outcome {
     }
   }
 
+  // A recheck starts from what the look before it really saw.
+  claim before Board.look_later(suspect) {
+    any recheck.look_again(_, _) returned outcomes {
+      outcomes.any(outcome => outcome is :changed(seen) and seen == suspect.seen)
+    }
+  }
+
+  claim before recheck.wait_for_copying(_, _, suspects) {
+    any board.State.take_suspects(_) returned taken { taken == suspects }
+  }
+
   with SourceSlots = Semaphore.new(plan.source_slots),
       WarehouseSlots = Semaphore.new(plan.warehouse_slots),
       Board = board.State.new(plan.patience) {
