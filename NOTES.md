@@ -17,6 +17,9 @@
   library can't choose a read's level, so we refuse, and say how to change the role's default. The
   alternative is a transaction around each query, which costs round trips and the claim that only
   the library's calls for reading are used.
+- **Must the limit on queries hold through a network outage?** We can't cancel a query that we've
+  lost touch with, so it may run beside new ones until the server's time limit stops it. The
+  alternative is to rest a slot for that long after each failure, which would slow every retry.
 
 ## Rules that must always hold
 1. Every key is in exactly one range of the report: matching, differing or unexamined.
@@ -25,7 +28,8 @@
 3. A range that timed out is never reported as matching. Nor is one whose query failed, or that the
    run never reached.
 4. A wrong row is never hidden: it's reported, or it's in an unexamined range.
-5. Neither database ever has more queries running than the user allowed, and neither is written to.
+5. Neither database has more queries running than the user allowed, apart from those that an outage
+   cut off, and neither is written to.
 6. The command exits with 0 only if every row was examined and matches.
 
 ## Other rules
@@ -51,6 +55,8 @@
 - A view has no row versions, so it needs `--source-version` or `--warehouse-version`.
 - A query that fails is tried three times. A range or a recheck that times out is split, down to one
   key. After `--max-failures` are given up on in a row, the search stops.
+- Each session's `statement_timeout` is `--timeout`, rounded up to at most twice that and at least
+  1 s. A lower limit of the server's is kept, and we set none if `--timeout` is over 2 hours.
 - `--max-wrong` stops the search, but suspects that were already found are still rechecked, so more
   rows than that may be reported.
 - The search rests while 100,000 suspects are waiting for their turn to be rechecked.

@@ -48,7 +48,8 @@ or `timestamptz`, of the same kind on both sides, and is taken on trust:
 
 **Load.** The source runs at most 2 queries at once and the warehouse 4, each on one core and for at
 most 30 s. `--source-queries`, `--warehouse-queries`, `--source-pause`, `--warehouse-pause` and
-`--timeout` change that, and `--help` lists the rest. The key needs an index on both sides.
+`--timeout` change that, and `--help` lists the rest. The key needs an index on both sides. If the
+command is suspended or cut off, the server stops its queries by itself.
 
 **Size.** On four cores shared with the database, ten million rows with three wrong took about 20 s
 and 13 MB. With a million wrong they took under a minute and 560 MB, since wrong rows are kept for
@@ -85,7 +86,8 @@ or the printed report, nor that a run ever reaches a verdict.
 - That every range and suspect gets its turn, so that a whole comparison agrees with a plain one of
   every key. That's also tried with a live copier, lost and slow queries, and interruptions.
 - The way from each option and address to the side that it's for.
-- The limits on load, the pauses, and that a query that timed out is stopped at the server.
+- The limits on load, the pauses, and that a query that timed out is stopped at the server, even
+  while the command is suspended.
 - The SQL, against a real Postgres: that a position query can't write, that row-level security hides
   nothing, that a table isn't blamed for being rewritten, and that a value's text doesn't depend on
   a server's defaults. One database plays both sides in every test, so two servers, TLS and

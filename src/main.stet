@@ -86,8 +86,6 @@ fn connect(options: Options) -> Postgres {
   warehouse_url =
     settings.postgres("WAREHOUSE_URL") else fail settings.invalid("WAREHOUSE_URL", "is required")
   slots = options.source_queries + options.warehouse_queries
-  source = postgres.open(source_url, slots)
-  warehouse = postgres.open(warehouse_url, slots)
 
   original = Choice {
     table: options.table,
@@ -101,14 +99,17 @@ fn connect(options: Options) -> Postgres {
     position: options.warehouse_position,
   }
 
-  matched = tables.match_up(
-    postgres.read_definition(source, :source, original, options.timeout),
-    postgres.read_definition(warehouse, :warehouse, copied, options.timeout),
-    options.key,
-    options.ignore,
-  )
+  timeout = options.timeout
+  source = postgres.read_definition(postgres.open(source_url, slots), :source, original, timeout)
+  warehouse =
+    postgres.read_definition(postgres.open(warehouse_url, slots), :warehouse, copied, timeout)
 
-  Postgres.new(source, warehouse, matched)
+  // The comparison has sessions of its own, since their time limit depends on the server's.
+  Postgres.new(
+    postgres.open(postgres.with_time_limit(source_url, source, timeout), slots),
+    postgres.open(postgres.with_time_limit(warehouse_url, warehouse, timeout), slots),
+    tables.match_up(source, warehouse, options.key, options.ignore),
+  )
 }
 
 fn plan_for(options: Options, columns: List<Column>) -> Plan {

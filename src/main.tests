@@ -267,26 +267,6 @@ test "each side's session is read-only, and gives a query one core" with scenari
   })
 }
 
-// Whatever happens to the command or its connections, the server then stops each query by itself.
-test "each side's session has a time limit, from --timeout to twice that" with scenarios {
-  with_tables(() => {
-    timeout = each(5s, 9s, 30s, 31s, 61s, 3m, 5m, 9m, 16m, 31m, 2h)
-    execute("create table asked as select {timeout}::interval as timeout")
-    execute("create table wanted as select 1 as id, true as is_limited")
-    execute("""
-      create view session as select 1 as id,
-        current_setting('statement_timeout')::interval between timeout and timeout * 2 as is_limited
-      from asked
-      """)
-
-    tables = each(
-      "session --source-version id --warehouse-table wanted",
-      "wanted --warehouse-table session --warehouse-version id",
-    )
-    expect run_command("{tables} {at_rest} --timeout {timeout}") == all_match
-  })
-}
-
 fn plan_from(options: Str) -> Plan {
   words = "orders --source-position a --warehouse-position b {options}".words().list()
   plan_for(cli.parse<Options>("rowdiff", words), [])

@@ -31,13 +31,44 @@ pub fn open(url: settings.Postgres, slots: Int) -> db.Database {
   database
 }
 
+// The library takes only a literal as a setting, so --timeout is rounded up to one of these.
+const server_limits: List<(Duration, Literal)> = [
+  (1s, "1s"),
+  (2s, "2s"),
+  (4s, "4s"),
+  (8s, "8s"),
+  (15s, "15s"),
+  (30s, "30s"),
+  (1m, "1min"),
+  (2m, "2min"),
+  (4m, "4min"),
+  (8m, "8min"),
+  (15m, "15min"),
+  (30m, "30min"),
+  (1h, "1h"),
+  (2h, "2h"),
+]
+
+// Has the server stop a query too, for when we're suspended or cut off and can't cancel it. A limit
+// of the server's own is never raised.
+pub fn with_time_limit(
+  url: settings.Postgres,
+  definition: Definition,
+  timeout: Duration,
+) -> settings.Postgres {
+  (limit, written) = server_limits.first_where(((each, _)) => each >= timeout) else return url
+  if definition.statement_timeout is some(own) and own <= limit { return url }
+  url.with_setting("statement_timeout", written)
+}
+
+// It has a pool of its own, so that its connection is closed before the comparison starts.
 pub fn read_definition(
   database: db.Database,
   side: Side,
   choice: Choice,
   timeout: Duration,
 ) -> Definition {
-  with db.Db = database {
+  with db.Pool = db.new_pool(), db.Db = database {
     tasks.limit_waits(timeout, () => tables.read_definition(side, choice)) catch error.Error(e) {
       fail Unsuitable {
         message: "can't read the {side}'s table or position: {e.operator_message()}",

@@ -37,6 +37,7 @@ pub type Definition {
   attributes: List<Attribute>,
   position_type: Text,
   interval_style: Text,
+  pub readonly statement_timeout: Duration?,  // The server's own limit for a query.
 }
 
 pub fn read_definition(side: Side, choice: Choice) -> Definition {
@@ -82,7 +83,23 @@ pub fn read_definition(side: Side, choice: Choice) -> Definition {
     db.one<Text>(db.unchecked("select {type_name("pg_typeof({position_query(choice)})")}"))
   )
   interval_style = setting("IntervalStyle")
-  Definition { side, choice, relation, attributes, position_type, interval_style }
+  limit_ms = row.required(
+    db.one<Int>(
+      db.unchecked(
+        "select (extract(epoch from current_setting('statement_timeout')::interval) * 1000)::bigint"
+      )
+    )
+  )
+  statement_timeout = if limit_ms > 0 { some(Duration.from_ms(limit_ms)) } else { none }
+  Definition {
+    side,
+    choice,
+    relation,
+    attributes,
+    position_type,
+    interval_style,
+    statement_timeout,
+  }
 }
 
 // With quote_all_identifiers on, the server puts even a name like date in quotes.

@@ -33,7 +33,7 @@ TEXT
 # The library's own deadline is tried first, and then a limit that the server enforces.
 for limit in own server; do
   export SOURCE_URL="$DATABASE_URL" WAREHOUSE_URL="$DATABASE_URL&application_name=slow-warehouse"
-  timeout=2s
+  timeout=2100ms  # The server is then given 4 s, so that it is the command that cancels.
   if [ "$limit" = server ]; then
     sql -c "do \$\$ begin execute format('alter role current_user in database %I
       set statement_timeout = 2000', current_database()); end \$\$"
