@@ -56,7 +56,7 @@ pub fn read_definition(side: Side, choice: Choice) -> Definition {
 
   // At a higher level a query takes its snapshot before it waits for a lock, and then sees no rows
   // in a table that was reloaded meanwhile. The SQL library doesn't let a read choose its level.
-  isolation = setting("transaction_isolation")
+  isolation = select<Text>("current_setting('transaction_isolation')")
   if isolation is "repeatable read" | "serializable" {
     fail Unsuitable {
       message: "the {side}'s queries run at {isolation}, where a table that's being reloaded looks empty, so run this there: alter role current_user set default_transaction_isolation = 'read committed'",
@@ -79,35 +79,29 @@ pub fn read_definition(side: Side, choice: Choice) -> Definition {
     from unwrapped order by position, depth desc
     """))
 
-  position_type = row.required(
-    db.one<Text>(db.unchecked("select {type_name("pg_typeof({position_query(choice)})")}"))
-  )
-  interval_style = setting("IntervalStyle")
-  limit_ms = row.required(
-    db.one<Int>(
-      db.unchecked(
-        "select (extract(epoch from current_setting('statement_timeout')::interval) * 1000)::bigint"
-      )
-    )
-  )
-  statement_timeout = if limit_ms > 0 { some(Duration.from_ms(limit_ms)) } else { none }
   Definition {
     side,
     choice,
     relation,
     attributes,
-    position_type,
-    interval_style,
-    statement_timeout,
+    position_type: select<Text>(type_name("pg_typeof({position_query(choice)})")),
+    interval_style: select<Text>("current_setting('IntervalStyle')"),
+    statement_timeout: read_statement_timeout(),
   }
+}
+
+fn select<T: sql.Row + Owned>(expression: Sql) -> T {
+  row.required(db.one<T>(db.unchecked("select {expression}")))
+}
+
+fn read_statement_timeout() -> Duration? {
+  limit: Sql = "current_setting('statement_timeout')::interval"
+  ms = select<Int>("(extract(epoch from {limit}) * 1000)::bigint")
+  if ms > 0 { Duration.from_ms(ms) } else { none }
 }
 
 // With quote_all_identifiers on, the server puts even a name like date in quotes.
 fn type_name(type_id: Sql) -> Sql { "btrim({type_id}::regtype::text, '\"')" }
-
-fn setting(name: Str) -> Text {
-  row.required(db.one<Text>(db.unchecked("select current_setting({name})")))
-}
 
 // Every column of the source is compared, unless it's ignored. The warehouse may have others.
 pub fn match_up(source: Definition, warehouse: Definition, key: Str, ignored: [Text]) -> Tables {
@@ -234,8 +228,8 @@ fn as_text(value: Sql, own_type: Str, other_type: Str) -> Sql {
   }
 }
 
-// An array is slow to take apart, so that's done only for items of these types. It gives the same
-// answer on both sides.
+// An array is slow to take apart, so that's done only for items of these types. The order of the
+// two mustn't matter, since both sides have to make the same choice.
 fn may_be_written_differently(a: Str, b: Str) -> Bool {
   if a == b { return a is "numeric" | "money" }
   if a is "json" | "jsonb" { return b is "json" | "jsonb" }
