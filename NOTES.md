@@ -52,7 +52,8 @@
 - A row is extra only if the warehouse didn't rewrite it during the wait. So in a warehouse that
   rewrites every row at each load, extra rows may be left unexamined.
 - A table or a compared column whose name has a `"` or a `\` is refused.
-- A view has no row versions, so it needs `--source-version` or `--warehouse-version`.
+- A view has no row versions, so it needs `--source-version` or `--warehouse-version`. So does a
+  table of which the role may read only some columns, or its ranges that differ are unexamined.
 - A query that fails is tried three times. A range or a recheck that times out is split, down to one
   key. After `--max-failures` are given up on in a row, the search stops.
 - Each session's `statement_timeout` is `--timeout`, rounded up to at most twice that and at least

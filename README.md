@@ -8,7 +8,8 @@ suspect until the warehouse has caught up and it has been looked at again.
 ## Running it
 Build it with `stet release`, which writes out/main and the files to keep beside it.
 It needs only the right to read, but to read every row: a table that row-level security filters for
-its role is refused. So is a role whose default isolation level is above read committed.
+its role is refused. So is a role whose default isolation level is above read committed. Connect
+directly, or through a pooler in session mode: one in transaction mode is refused.
 
     export SOURCE_URL=postgres://analyst:secret@live.example/shop
     export WAREHOUSE_URL=postgres://analyst:secret@warehouse.example/shop
@@ -53,7 +54,8 @@ command is suspended or cut off, the server stops its queries by itself.
 
 **Size.** On four cores shared with the database, ten million rows with three wrong took about 20 s
 and 13 MB. With a million wrong they took under a minute and 560 MB, since wrong rows are kept for
-the report. If most of a huge table may be wrong, pass `--max-wrong`.
+the report. If most of a huge table may be wrong, pass `--max-wrong`. A recheck downloads its
+rows whole, 500 to a query, so 2,000 wrong rows of 1 MB each took 3 GB.
 
 ## What's proved
 The proofs begin at the databases' answers and end at the exit code. They say nothing about the SQL
@@ -67,17 +69,18 @@ or the printed report, nor that a run ever reaches a verdict.
 - **The wait.** Suspects are released for a recheck only after the warehouse has reported a position
   at or past one that the source gave after they were found. The positions are taken on trust.
 - **The recheck** rules a row wrong only if it still differs, and has the same version in the
-  source. It clears one only if the warehouse has what the source has, or had at the look before. By
-  that ruling, a warehouse that replays a unique key's changes faithfully is never blamed, however
-  late it is. That the real looks fall as that proof assumes, on either side of the wait, is tested.
+  source as at the look before, or in the warehouse if the source has no such row. It clears one
+  only if the warehouse has what the source has, or had at the look before. By that ruling, a
+  warehouse that replays a unique key's changes faithfully is never blamed, however late it is.
+  That the real looks fall as that proof assumes, on either side of the wait, is tested.
 - **Verdicts keep their keys.** A key is matching only if the search of its range or its own recheck
   said so, and differing only if its own recheck did. The differing keys are exactly those of the
   wrong rows. Whether a row is called missing, extra or altered is only tested.
 - **The exit code** of a comparison is 0 only if every range matches, and both sides counted no row
   that lacks a key.
 - **Load and writes.** Every query after the start is sent while holding a slot, and the databases
-  are reached only by the SQL library's calls for reading. How many slots a side has, and that
-  Postgres refuses a write in such a call, are only tested.
+  are reached only by the SQL library's calls for reading. That the slot is its own side's, how
+  many a side has, and that Postgres refuses a write in such a call, are only tested.
 
 ## What's checked on every run
 - That no key was given two verdicts. If one was, the program stops without a report.
@@ -89,9 +92,9 @@ or the printed report, nor that a run ever reaches a verdict.
 - The limits on load, the pauses, and that a query that timed out is stopped at the server, even
   while the command is suspended.
 - The SQL, against a real Postgres: that a position query can't write, that row-level security hides
-  nothing, that a table isn't blamed for being rewritten, and that a value's text doesn't depend on
-  a server's defaults. One database plays both sides in every test, so two servers, TLS and
-  connection poolers haven't been tried.
+  nothing, that a table isn't blamed for being rewritten, and that equal numbers and times match
+  across types, whatever a server's defaults are. One database plays both sides in every test. Two
+  servers and TLS have only been tried by hand, and a real pooler hasn't been tried.
 - The patterns and the printed reports.
 
 A checksum is a sum of 64-bit hashes, so there's a chance of about 1 in 2^64 that a range with wrong
